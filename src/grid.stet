@@ -1,0 +1,99 @@
+// Unit cubes on a grid, and the shapes that they make. Seen from the front, x runs to the right, y
+// away from the viewer and z up, so the axes are right-handed.
+
+pub data Cube { x: Int, y: Int, z: Int }
+
+Cube is Ordered
+
+pub table Direction | x: Int | y: Int | z: Int {
+  up                | 0      | 0      | 1
+  front             | 0      | -1     | 0
+  right             | 1      | 0      | 0
+  left              | -1     | 0      | 0
+  back              | 0      | 1      | 0
+  down              | 0      | 0      | -1
+}
+
+pub fn Cube.plus(self, other: Cube) -> Cube {
+  Cube { x: @x + other.x, y: @y + other.y, z: @z + other.z }
+}
+
+pub fn Cube.minus(self, other: Cube) -> Cube {
+  Cube { x: @x - other.x, y: @y - other.y, z: @z - other.z }
+}
+
+pub fn Cube.moved(self, direction: Direction, distance: Int = 1) -> Cube {
+  Cube {
+    x: @x + direction.x * distance,
+    y: @y + direction.y * distance,
+    z: @z + direction.z * distance,
+  }
+}
+
+// Returns the low corner of the smallest box that holds the cubes.
+pub fn low_corner(cubes: [Cube]) -> Cube {
+  require cubes.size > 0
+
+  var low = cubes[0]
+  for cube in cubes {
+    low = Cube { x: min(low.x, cube.x), y: min(low.y, cube.y), z: min(low.z, cube.z) }
+  }
+
+  low
+}
+
+// Returns the width, depth and height of the smallest box that holds the cubes.
+pub fn extent(cubes: [Cube]) -> Cube {
+  low = low_corner(cubes)
+  var size = Cube { x: 1, y: 1, z: 1 }
+  for cube in cubes {
+    reach = cube.minus(low)
+    size = Cube {
+      x: max(size.x, reach.x + 1),
+      y: max(size.y, reach.y + 1),
+      z: max(size.z, reach.z + 1),
+    }
+  }
+
+  size
+}
+
+// Moves a shape to the origin and sorts it, so that it equals any shifted copy of itself.
+pub fn normalized(cubes: [Cube]) -> List<Cube> {
+  low = low_corner(cubes)
+  cubes.map(cube => cube.minus(low)).sorted()
+}
+
+pub fn block(width: Int, depth: Int, height: Int) -> List<Cube> {
+  var cubes = List<Cube>()
+  for x in 0..width {
+    for y in 0..depth {
+      for z in 0..height { cubes.push(Cube { x, y, z }) }
+    }
+  }
+
+  cubes
+}
+
+// Returns whether the cubes make a plain bar, slab or block.
+pub fn is_block(cubes: [Cube]) -> Bool {
+  size = extent(cubes)
+  cubes.size == size.x * size.y * size.z
+}
+
+// Returns whether the cubes would be one piece if they were glued wherever two faces meet.
+pub fn is_joined(cubes: [Cube]) -> Bool {
+  first = cubes.first() else return false
+  var unreached = Set.of(cubes[1..]), waiting: List<Cube> = [first]
+  while waiting.pop() is some(cube) {
+    for direction in Direction.all {
+      neighbor = cube.moved(direction)
+      if unreached.has(neighbor) {
+        _ = unreached.swap_remove(neighbor)
+        waiting.push(neighbor)
+      }
+    }
+  }
+
+  unreached.is_empty()
+}
