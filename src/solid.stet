@@ -1,0 +1,50 @@
+// The target solid, which the pieces have to fill.
+import ./grid { Cube }
+import ./turns
+
+pub const max_cubes = 125
+
+// The cubes are joined, and stand on the table, which is at z = 0.
+pub type Solid { pub readonly cubes: List<Cube> }
+
+pub table Problem | message: LogLine {
+  unknown         | "the solid has to be a size, such as 3x3x3"
+  empty           | "the solid has no cubes"
+  too_large       | "the solid has more than 125 cubes"
+  not_joined      | "the solid's cubes aren't all joined face to face"
+}
+
+pub fn Solid.new(cubes: [Cube]) -> Solid {
+  if cubes.is_empty() { fail Problem.empty }
+  if cubes.size > max_cubes { fail Problem.too_large }
+  if not grid.is_joined(cubes) { fail Problem.not_joined }
+  Solid { cubes: grid.normalized(cubes) }
+}
+
+// Reads a block's width, depth and height, as in "4x3x2".
+pub fn parse(text: Str) -> Solid {
+  sides = text.split('x').list()
+  [width, depth, height] = sides else fail Problem.unknown
+  Solid(grid.block(parse_side(width), parse_side(depth), parse_side(height)))
+}
+
+fn parse_side(text: Str) -> Int {
+  if text.is_empty() or not text.bytes.all(byte => byte.is_digit()) { fail Problem.unknown }
+  side = text.to_int() else fail Problem.too_large
+  if side > max_cubes { fail Problem.too_large }
+  side
+}
+
+// Returns each rotation that leaves the solid looking the same. Entry i of a rotation is the index
+// in `cubes` at which cube i ends up.
+pub fn Solid.symmetries(self) -> List<List<Int>> {
+  var found = List<List<Int>>()
+  for turn in turns.all {
+    if turn.shape(@cubes) != @cubes { continue }
+    turned = @cubes.map(cube => turn.apply(cube))
+    low = grid.low_corner(turned)
+    found.push(turned.map(cube => @cubes.find(cube.minus(low)) else panic("the shapes are equal")))
+  }
+
+  found
+}
