@@ -12,3 +12,6 @@ pub fn mirrored(cubes: [Cube]) -> List<Cube> { cubes.map(cube => Cube { ..cube, 
 
 // The smallest shape that differs from its mirror image.
 pub fn screw() -> List<Cube> { shape("000 100 110 111") }
+
+// Reads several shapes, with commas between them.
+pub fn shapes(text: Str) -> List<List<Cube>> { text.split(',').map(part => shape(part)) }

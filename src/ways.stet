@@ -1,0 +1,143 @@
+// Counts the ways that a set of pieces can fill a solid, by an exact-cover search.
+import ./grid { Cube }
+import ./solid { Solid }
+import ./turns
+
+// A set of the solid's cubes, with a bit for each index in `Solid.cubes`.
+data Mask { low: u64 = 0, high: u64 = 0 }
+
+Mask is Ordered
+
+fn Mask.add(edit self, index: Int) {
+  if index < 64 { @low |= u64(1) << index } else { @high |= u64(1) << (index - 64) }
+}
+
+fn Mask.has(self, index: Int) -> Bool {
+  ((if index < 64 { @low >> index } else { @high >> (index - 64) }) & 1) == 1
+}
+
+fn Mask.overlaps(self, other: Mask) -> Bool { ((@low & other.low) | (@high & other.high)) != 0 }
+
+inline fn Mask.each_index(self, visit: fn(Int)) {
+  var low = @low, high = @high
+  while low != 0 {
+    visit(low.trailing_zeros())
+    low &= low - 1
+  }
+
+  while high != 0 {
+    visit(64 + high.trailing_zeros())
+    high &= high - 1
+  }
+}
+
+fn Mask.rotated(self, symmetry: [Int]) -> Mask {
+  var image = Mask {}
+  @each_index(index => image.add(symmetry[index]))
+  image
+}
+
+// Returns every place in the solid where the piece fits, in any orientation.
+fn places(target: Solid, piece: [Cube]) -> List<Mask> {
+  var index_of = Map<Cube, Int>()
+  for index, cube in target.cubes { index_of[cube] = index }
+
+  var found = List<Mask>()
+  for shape in turns.orientations(piece) {
+    for anchor in target.cubes {
+      if mask_of(shape, anchor.minus(shape[0]), index_of) is some(mask) { found.push(mask) }
+    }
+  }
+
+  found
+}
+
+// Returns none if the shifted shape sticks out of the solid.
+fn mask_of(shape: [Cube], shift: Cube, index_of: Map<Cube, Int>) -> Mask? {
+  var mask = Mask {}
+  for cube in shape { mask.add(try index_of.get(cube.plus(shift))) }
+  mask
+}
+
+// A place for one of the pieces.
+data Placement { piece: Int, mask: Mask }
+
+type Search {
+  symmetries: List<List<Int>>,
+  piece_count: Int,
+  enough: Int,
+  chosen: List<Mask> = [],
+  // A way is a division of the solid, so swapping two pieces of one shape doesn't make a new one.
+  // Each is stored as the least of its rotations.
+  found: Set<List<Mask>> = Set(),
+}
+
+fn Search.record(edit self) {
+  images = @symmetries.map(symmetry => @chosen.map(mask => mask.rotated(symmetry)).sorted())
+  @found.add(images.min() else panic("not turning is a symmetry of every solid"))
+}
+
+// Finds each way to fill the `empty` cubes. The candidates are all the placements of unused pieces
+// that lie wholly in them.
+fn Search.fill(edit self, empty: Mask, candidates: [Placement]) {
+  if @chosen.size == @piece_count { return @record() }
+
+  // Some piece has to cover each cube, so it's enough to try those that cover the most awkward one.
+  awkward = least_covered(empty, candidates)
+  var remaining = List<Placement>()
+  for choice in candidates {
+    if not choice.mask.has(awkward) { continue }
+    remaining.clear()
+    for other in candidates {
+      if other.piece != choice.piece and not other.mask.overlaps(choice.mask) {
+        remaining.push(other)
+      }
+    }
+
+    @chosen.push(choice.mask)
+    @fill(Mask { low: empty.low ^ choice.mask.low, high: empty.high ^ choice.mask.high }, remaining)
+    _ = @chosen.pop()
+    if @found.size >= @enough { return }
+  }
+}
+
+fn least_covered(empty: Mask, candidates: [Placement]) -> Int {
+  var coverage = [0; 128]
+  for candidate in candidates {
+    candidate.mask.each_index(index => { coverage[index] += 1 })
+  }
+
+  var least = 0, fewest = Int.max_value()
+  empty.each_index(index => {
+    if coverage[index] < fewest {
+      least = index
+      fewest = coverage[index]
+    }
+  })
+
+  least
+}
+
+// Counts the ways to fill the solid with all of the pieces, and stops once it has found `enough`.
+// Pieces may be turned but not mirrored. Ways that differ by a rotation of the solid count as one.
+pub fn count(target: Solid, pieces: [List<Cube>], enough: Int) -> Int {
+  require enough >= 1
+
+  if pieces.sum(piece => piece.size) != target.cubes.size { return 0 }
+  symmetries = target.symmetries()
+  var candidates = List<Placement>()
+  for piece, shape in pieces {
+    for mask in places(target, shape) {
+      // Any way can be rotated to put the first piece in the least of its equivalent places.
+      if piece == 0 and symmetries.any(symmetry => mask.rotated(symmetry) < mask) { continue }
+      candidates.push(Placement { piece, mask })
+    }
+  }
+
+  var whole = Mask {}
+  for index in 0..target.cubes.size { whole.add(index) }
+
+  var search = Search { symmetries, piece_count: pieces.size, enough }
+  search.fill(whole, candidates)
+  search.found.size
+}
