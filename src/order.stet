@@ -1,0 +1,46 @@
+// Finds an order in which pieces can be slid into place, one at a time.
+import ./grid { Cube, Direction }
+import ./sliding { Step }
+
+// The drawings look from the front right, so a move from the left or the back is harder to read.
+// A piece that has to be held is worse than any number of those.
+const hidden_move_effort = 1
+const tipping_effort = 100
+
+data Plan { steps: List<Step>, effort: Int }
+
+// Returns the easiest order, or none if there's no order that hands can follow. Each piece is given
+// in its final place.
+pub fn find(pieces: [List<Cube>]) -> List<Step>? {
+  // Whether a piece can go in depends on which others are there, and not on their order. So each
+  // round keeps only the easiest plan for each set of pieces.
+  var plans = Map<List<Bool>, Plan>()
+  plans[List.filled(pieces.size, false)] = Plan { steps: [], effort: 0 }
+  for _ in 0..pieces.size { plans = add_one_piece(pieces, plans) }
+
+  complete = try plans.get(List.filled(pieces.size, true))
+  complete.steps
+}
+
+fn add_one_piece(pieces: [List<Cube>], plans: Map<List<Bool>, Plan>) -> Map<List<Bool>, Plan> {
+  var longer = Map<List<Bool>, Plan>()
+  for is_placed, plan in plans {
+    placed = sliding.placed_by(plan.steps)
+    for index, piece in pieces {
+      if is_placed[index] { continue }
+
+      // The directions are listed from the easiest to the hardest.
+      from = Direction.all.first_where(side => sliding.can_place(piece, side, placed)) else continue
+      var effort = plan.effort
+      if from is :left | :back { effort += hidden_move_effort }
+      if not sliding.balances(piece, placed) { effort += tipping_effort }
+
+      var now_placed = is_placed
+      now_placed[index] = true
+      if longer.get(now_placed) is some(rival) and rival.effort <= effort { continue }
+      longer[now_placed] = Plan { steps: plan.steps + [Step { cubes: piece, from }], effort }
+    }
+  }
+
+  longer
+}

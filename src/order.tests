@@ -1,0 +1,54 @@
+import ./samples { shape, shapes }
+
+test "a stack is built from the table up" {
+  steps = find(shapes("002, 000, 001")) else panic("there's an order")
+  expect steps == shapes("000, 001, 002").map(cubes => Step { cubes, from: :up })
+}
+
+test "two links of a chain have no order" {
+  flat = shape("011 111 211 021 221 031 131 231")
+  upright = shape("100 110 120 101 121 102 112 122")
+  expect find([flat, upright]) is none
+}
+
+test "a cube that's sealed in a shell has no order" {
+  core = shape("111")
+  expect find([grid.block(3, 3, 3).filter(cube => not core.has(cube)), core]) is none
+}
+
+test "a piece slides in from the side when it has to" {
+  clamp = shape("000 100 001 002 102")
+  steps = find([shape("101"), clamp]) else panic("there's an order")
+  expect steps == [Step { cubes: clamp, from: :up }, Step { cubes: shape("101"), from: :front }]
+}
+
+test "a prop goes in before the piece that would tip without it" {
+  pieces = shapes("000 001 101 201, 200")
+  steps = find(each(pieces, pieces.reversed())) else panic("there's an order")
+  expect steps[0].cubes == shape("200")
+}
+
+// Tries every order and every direction.
+fn model_has_order(pieces: [List<Cube>], placed: [Cube]) -> Bool {
+  pieces.is_empty() or pieces.any(piece => {
+    Direction.all.any(from => sliding.can_place(piece, from, placed))
+      and model_has_order(pieces.filter(other => other != piece), placed + piece)
+  })
+}
+
+type Owner = Int where 0 <= it <= 3
+
+test "an order is found whenever there is one" (owners: [Owner; 12]) {
+  var parts = List.filled(4, List<Cube>())
+  for index, cube in grid.block(3, 2, 2) { parts[owners[index]].push(cube) }
+  pieces = parts.filter(part => not part.is_empty())
+
+  found = find(pieces)
+  expect (found is not none) == model_has_order(pieces, [])
+  if found is some(steps) {
+    expect steps.map(step => step.cubes).sorted() == pieces.sorted()
+    for index, step in steps {
+      expect sliding.can_place(step.cubes, step.from, sliding.placed_by(steps[..index]))
+    }
+  }
+}

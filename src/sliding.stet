@@ -1,0 +1,82 @@
+// The rules for putting a piece in place by hand, at a table.
+import ./grid { Cube, Direction }
+
+// The piece ends up at `cubes`. It starts far away on the `from` side, and moves in a straight
+// line.
+pub data Step { cubes: List<Cube>, from: Direction }
+
+// Whether a cube that's drawn back by this distance is where another one is. Whole distances are
+// enough, since between two of them a cube only covers parts of those two cells.
+pub spec fn collides(cube: Cube, from: Direction, distance: Int, other: Cube) -> Bool {
+  other.x == cube.x + from.x * distance
+    and other.y == cube.y + from.y * distance
+    and other.z == cube.z + from.z * distance
+}
+
+spec fn gap(cube: Cube, from: Direction, other: Cube) -> Int {
+  from.x * (other.x - cube.x) + from.y * (other.y - cube.y) + from.z * (other.z - cube.z)
+}
+
+// Returns whether `other` is anywhere on the line that `cube` slides in along.
+pub fn is_in_way(cube: Cube, from: Direction, other: Cube) -> Bool {
+  claim result or every distance: Size { not collides(cube, from, distance, other) }
+
+  // It raises no false alarms.
+  claim if result {
+    gap(cube, from, other) >= 0 and collides(cube, from, gap(cube, from, other), other)
+  }
+
+  match from {
+    :right => other.y == cube.y and other.z == cube.z and other.x >= cube.x
+    :left => other.y == cube.y and other.z == cube.z and other.x <= cube.x
+    :back => other.x == cube.x and other.z == cube.z and other.y >= cube.y
+    :front => other.x == cube.x and other.z == cube.z and other.y <= cube.y
+    :up => other.x == cube.x and other.y == cube.y and other.z >= cube.z
+    :down => other.x == cube.x and other.y == cube.y and other.z <= cube.z
+  }
+}
+
+pub fn slides_past(piece: [Cube], from: Direction, placed: [Cube]) -> Bool {
+  piece.all(cube => placed.all(other => not is_in_way(cube, from, other)))
+}
+
+// Returns whether the cube sits on the table, or on a cube that's in place.
+pub fn is_supported(cube: Cube, placed: [Cube]) -> Bool {
+  cube.z == 0 or placed.has(cube.moved(:down))
+}
+
+// A piece that touched nothing would have to be positioned by eye.
+pub fn touches(piece: [Cube], placed: [Cube]) -> Bool {
+  piece.any(cube => Direction.all.any(side => placed.has(cube.moved(side))))
+}
+
+// Returns whether hands can put the piece in, given the cubes that are already in place.
+pub fn can_place(piece: [Cube], from: Direction, placed: [Cube]) -> Bool {
+  from != :down
+    and slides_past(piece, from, placed)
+    and piece.any(cube => is_supported(cube, placed))
+    and (placed.is_empty() or touches(piece, placed))
+}
+
+// Returns whether the piece's center of mass is over its footing. A piece that isn't may still be
+// wedged by its neighbors, so false only means that it could tip.
+pub fn balances(piece: [Cube], placed: [Cube]) -> Bool {
+  // These are relative to the center of mass, and scaled up so that they stay whole numbers.
+  scale = 2 * piece.size
+  center_x = piece.sum(cube => 2 * cube.x + 1)
+  center_y = piece.sum(cube => 2 * cube.y + 1)
+  var corners = List<(Int, Int)>()
+  for cube in piece {
+    if not is_supported(cube, placed) { continue }
+    for (right, back) in [(0, 0), (0, 1), (1, 0), (1, 1)] {
+      corner = ((cube.x + right) * scale - center_x, (cube.y + back) * scale - center_y)
+      if corner != (0, 0) { corners.push_unique(corner) }
+    }
+  }
+
+  // It tips if some line through the center has all of the footing on one side.
+  corners.size > 0 and corners.all(a => corners.any(b => a.0 * b.1 < a.1 * b.0))
+}
+
+// Returns the cubes that these steps put in place.
+pub fn placed_by(steps: [Step]) -> List<Cube> { steps.flat_map(step => copy step.cubes) }
