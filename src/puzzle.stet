@@ -1,0 +1,60 @@
+// A finished design. The only way to get one is to pass every check.
+import ./grid { Cube }
+import ./sliding { Step, collides, placed_by }
+import ./solid { Solid }
+import ./ways
+
+pub type Puzzle { pub readonly target: Solid, pub readonly steps: List<Step> }
+  // Each cube of the solid is in exactly one piece, and no piece sticks out.
+  claim every cube in @target.cubes { placed_by(@steps).count(other => other == cube) == 1 }
+  claim every cube in placed_by(@steps) { @target.cubes.has(cube) }
+  // No piece passes through an earlier one at any point on its way in.
+  claim every index, step in @steps { never_collides(step, placed_by(@steps[..index])) }
+  // No piece comes up through the table, or is left in the air.
+  claim every step in @steps { step.from != :down }
+  claim every index, step in @steps { rests(step, placed_by(@steps[..index])) }
+  // These two hold as far as the functions that they call are right, which is tested.
+  claim every step in @steps { grid.is_joined(step.cubes) }
+  claim ways.count(@target, pieces_of(@steps), 2) == 1
+
+spec fn never_collides(step: Step, placed: [Cube]) -> Bool {
+  every cube in step.cubes {
+    every other in placed {
+      every distance: Size { not collides(cube, step.from, distance, other) }
+    }
+  }
+}
+
+spec fn rests(step: Step, placed: [Cube]) -> Bool {
+  any cube in step.cubes {
+    cube.z == 0 or any other in placed {
+      other.x == cube.x and other.y == cube.y and other.z == cube.z - 1
+    }
+  }
+}
+
+fn pieces_of(steps: [Step]) -> List<List<Cube>> { steps.map(step => step.cubes) }
+
+pub type Flaw = bad_fill | loose_cubes | cannot_assemble | several_ways
+
+// Accepts the steps as a puzzle, or fails with the first rule that they break.
+pub fn Puzzle.new(target: Solid, steps: [Step]) -> Puzzle {
+  claim if succeeds { result.target == target and result.steps == steps }
+
+  cubes = placed_by(steps)
+  if not target.cubes.all(cube => cubes.count(other => other == cube) == 1) { fail Flaw.bad_fill }
+  if not cubes.all(cube => target.cubes.has(cube)) { fail Flaw.bad_fill }
+  if not steps.all(step => grid.is_joined(step.cubes)) { fail Flaw.loose_cubes }
+  for index, step in steps {
+    if not sliding.can_place(step.cubes, step.from, placed_by(steps[..index])) {
+      fail Flaw.cannot_assemble
+    }
+  }
+
+  // This comes last because it's by far the slowest. The steps themselves are one way.
+  match ways.count(target, pieces_of(steps), 2) {
+    0 => panic("the count missed the way that the pieces were cut")
+    1 => Puzzle { target, steps }
+    else => fail Flaw.several_ways
+  }
+}
