@@ -62,18 +62,28 @@ fn mask_of(shape: [Cube], shift: Cube, index_of: Map<Cube, Int>) -> Mask? {
 // A place for one of the pieces.
 data Placement { piece: Int, mask: Mask }
 
+// Every way covers each cube and uses each piece, so a search can branch on any one of these.
+type Need = cover(Int) | use(Int)
+
+fn Placement.meets(self, need: Need) -> Bool {
+  match need {
+    :cover(index) => @mask.has(index)
+    :use(piece) => @piece == piece
+  }
+}
+
 type Search {
   symmetries: List<List<Int>>,
   piece_count: Int,
   enough: Int,
-  chosen: List<Mask> = [],
+  chosen: List<Placement> = [],
   // A way is a division of the solid, so swapping two pieces of one shape doesn't make a new one.
   // Each is stored as the least of its rotations.
   found: Set<List<Mask>> = Set(),
 }
 
 fn Search.record(edit self) {
-  images = @symmetries.map(symmetry => @chosen.map(mask => mask.rotated(symmetry)).sorted())
+  images = @symmetries.map(symmetry => @chosen.map(part => part.mask.rotated(symmetry)).sorted())
   @found.add(images.min() else panic("not turning is a symmetry of every solid"))
 }
 
@@ -82,11 +92,10 @@ fn Search.record(edit self) {
 fn Search.fill(edit self, empty: Mask, candidates: [Placement]) {
   if @chosen.size == @piece_count { return @record() }
 
-  // Some piece has to cover each cube, so it's enough to try those that cover the most awkward one.
-  awkward = least_covered(empty, candidates)
+  need = @hardest_need(empty, candidates)
   var remaining = List<Placement>()
   for choice in candidates {
-    if not choice.mask.has(awkward) { continue }
+    if not choice.meets(need) { continue }
     remaining.clear()
     for other in candidates {
       if other.piece != choice.piece and not other.mask.overlaps(choice.mask) {
@@ -94,28 +103,34 @@ fn Search.fill(edit self, empty: Mask, candidates: [Placement]) {
       }
     }
 
-    @chosen.push(choice.mask)
+    @chosen.push(choice)
     @fill(Mask { low: empty.low ^ choice.mask.low, high: empty.high ^ choice.mask.high }, remaining)
     _ = @chosen.pop()
     if @found.size >= @enough { return }
   }
 }
 
-fn least_covered(empty: Mask, candidates: [Placement]) -> Int {
-  var coverage = [0; 128]
+// Returns the open need that the fewest candidates meet. If none meets it, the search backs up.
+fn Search.hardest_need(self, empty: Mask, candidates: [Placement]) -> Need {
+  var by_cube = [0; 128], by_piece = List.filled(@piece_count, 0)
   for candidate in candidates {
-    candidate.mask.each_index(index => { coverage[index] += 1 })
+    by_piece[candidate.piece] += 1
+    candidate.mask.each_index(index => { by_cube[index] += 1 })
   }
 
-  var least = 0, fewest = Int.max_value()
+  // A piece that has been used is no longer a need.
+  for part in @chosen { by_piece[part.piece] = Int.max_value() }
+
+  piece = by_piece.find_min_by(count => count) else panic("there's a piece left")
+  var hardest = Need.use(piece), fewest = by_piece[piece]
   empty.each_index(index => {
-    if coverage[index] < fewest {
-      least = index
-      fewest = coverage[index]
+    if by_cube[index] < fewest {
+      hardest = :cover(index)
+      fewest = by_cube[index]
     }
   })
 
-  least
+  hardest
 }
 
 // Counts the ways to fill the solid with all of the pieces, and stops once it has found `enough`.
