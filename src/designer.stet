@@ -1,0 +1,56 @@
+// Cuts and recuts a solid until the cut makes a puzzle.
+import random
+import ./cutter
+import ./order
+import ./puzzle { Puzzle }
+import ./solid { Solid }
+
+pub type PieceCount = Int where 2 <= it <= 12
+
+// Why the cuts so far were thrown away.
+pub data Rejected { dead_ends: Int = 0, no_order: Int = 0, several_ways: Int = 0 }
+
+pub fn Rejected.total(self) -> Int { @dead_ends + @no_order + @several_ways }
+
+pub data Design { puzzle: Puzzle, rejected: Rejected }
+
+pub type Failure = too_few_cubes | gave_up(Rejected)
+
+// With about this many pieces, a cut with only one way is neither trivial nor rare.
+pub fn usual_piece_count(target: Solid) -> PieceCount { target.cubes.size.isqrt().clamp(2, 12) }
+
+// Asks `may_cut` before each cut, and gives up when it says no. It has no other effect, so a seed
+// always leads to the same design.
+pub fn design(
+  target: Solid,
+  piece_count: PieceCount,
+  seed: u64,
+  may_cut: fn(Rejected) -> Bool,
+) -> Design {
+  claim if succeeds { result.puzzle.target == target }
+
+  if piece_count * cutter.min_piece_cubes > target.cubes.size { fail Failure.too_few_cubes }
+
+  var rng = random.new(seed), rejected = Rejected {}
+  while may_cut(rejected) {
+    pieces = cutter.cut(target, piece_count, edit rng) else {
+      rejected.dead_ends += 1
+      continue
+    }
+
+    steps = order.find(pieces) else {
+      rejected.no_order += 1
+      continue
+    }
+
+    accepted = Puzzle(target, steps) catch flaw {
+      if flaw != :several_ways { panic("the cut or its order is wrong: {flaw}") }
+      rejected.several_ways += 1
+      continue
+    }
+
+    return Design { puzzle: accepted, rejected }
+  }
+
+  fail Failure.gave_up(rejected)
+}

@@ -1,0 +1,57 @@
+import ./grid { Cube }
+import ./sliding
+
+fn design_block(size: Str, piece_count: PieceCount, seed: u64) -> Design {
+  design(solid.parse(size), piece_count, seed, rejected => rejected.total() < 200)
+}
+
+table Order | size: Str | piece_count: PieceCount {
+  tiny      | "2x2x2"   | 2
+  tray      | "5x4x1"   | 4
+  brick     | "4x3x2"   | 4
+  cube      | "3x3x3"   | 5
+}
+
+test "a design can be built by moving each piece a cube at a time" (wanted: Order, seed: u64) {
+  set_time_limit(120s)
+  steps = design_block(wanted.size, wanted.piece_count, seed).puzzle.steps
+  expect steps.size == wanted.piece_count
+
+  var built = Set<Cube>()
+  for step in steps {
+    for distance in reverse 0..8 {
+      for cube in step.cubes {
+        at = cube.moved(step.from, distance)
+        expect at.z >= 0 and not built.has(at)
+      }
+    }
+
+    expect built.is_empty() or sliding.touches(step.cubes, built.keys())
+    built.extend(step.cubes)
+  }
+
+  expect built.keys().sorted() == solid.parse(wanted.size).cubes
+}
+
+test "a seed always gives the same design, and another seed gives another" {
+  steps = design_block("3x3x3", 5, 1).puzzle.steps
+  expect design_block("3x3x3", 5, 1).puzzle.steps == steps
+  expect design_block("3x3x3", 5, 2).puzzle.steps != steps
+}
+
+test "it recuts when a cut has several ways" {
+  expect design_block("3x3x3", 6, 0).rejected.several_ways > 0
+}
+
+test "it gives up when no cut has just one way" {
+  // The only seven different irregular pieces with 27 cubes between them are Soma's.
+  _ = design_block("3x3x3", 7, 1) catch :gave_up(rejected) {
+    expect rejected.total() == 200
+    return
+  }
+
+  panic("it found a design")
+}
+
+expect design_block("2x2x2", 3, 1) fails Failure.too_few_cubes
+expect ["1x1x1", "3x3x3", "4x4x4"].map(size => usual_piece_count(solid.parse(size))) == [2, 5, 8]
