@@ -1,0 +1,89 @@
+// The drawings that a woodworker glues the pieces from.
+import markup
+import ./grid { Cube }
+import ./picture { Bounds, Paint, Picture }
+import ./puzzle { Puzzle }
+import ./view
+
+// `pale` is for a piece that's already in place. There's a row for each piece that a puzzle can
+// have.
+pub table Label | letter: Str | color: Str | pale: Str {
+  a             | "A"         | "#e2583e"  | "#f3d3cb"
+  b             | "B"         | "#3d8fd6"  | "#cfe0ef"
+  c             | "C"         | "#f2bd2c"  | "#f7ebc6"
+  d             | "D"         | "#4fae5c"  | "#d3e8d2"
+  e             | "E"         | "#9b6fd0"  | "#e2d8ee"
+  f             | "F"         | "#f28e2b"  | "#f8e0c6"
+  g             | "G"         | "#35c4bd"  | "#cdedea"
+  h             | "H"         | "#f08cb8"  | "#f7dfe8"
+  i             | "I"         | "#a0714b"  | "#e3d8cd"
+  j             | "J"         | "#b4cf3e"  | "#e8efca"
+  k             | "K"         | "#8693a3"  | "#dde0e3"
+  l             | "L"         | "#b83b78"  | "#e9ccd9"
+}
+
+pub const ink = "#2e2620"
+
+pub fn Label.paint(self) -> Paint { Paint { fill: @color, edge: ink } }
+
+// A piece as it's drawn for gluing, and the index of the step that puts it in.
+pub data Part { label: Label, pose: List<Cube>, step: Int }
+
+// Labels the pieces by size and shape, so that the letters don't give away the order.
+pub fn of(design: Puzzle) -> List<Part> {
+  var poses = List<(Int, List<Cube>, Int)>()
+  for index, step in design.steps {
+    poses.push((step.cubes.size, view.best_pose(step.cubes), index))
+  }
+
+  var parts = List<Part>()
+  for rank, (_, pose, step) in poses.sorted() {
+    parts.push(Part { label: Label.all[rank], pose, step })
+  }
+
+  parts
+}
+
+pub fn Part.front(self) -> Picture { picture.cubes(picture.painted(@pose, @label.paint())) }
+
+pub fn Part.back(self) -> Picture {
+  picture.cubes(picture.painted(view.about_face.shape(@pose), @label.paint()))
+}
+
+const cell = 15
+const layer_gap = 16
+
+// Draws each layer from above, with the bottom one on the left. This shows every cube, even one
+// that's hidden from both sides.
+pub fn Part.plan(self) -> Picture {
+  size = grid.extent(@pose)
+  width = size.x * cell
+  depth = size.y * cell
+  var layers = List<Html>()
+  for z in 0..size.z {
+    var squares = List<Html>()
+    for spot in grid.block(size.x, size.y, 1) {
+      if not @pose.has(Cube { ..spot, z }) { squares.push(square(spot, size, "none", "#ddd5c9")) }
+    }
+
+    for cube in @pose {
+      if cube.z == z { squares.push(square(cube, size, @label.color, ink)) }
+    }
+
+    name = if size.z == 1 { "plan" } else if z == 0 { "base" } else { "+{z}" }
+    layers.push("""
+      <g class='layer' transform='translate({z * (width + layer_gap)} 0)'>{squares}
+      <text class='hint' x='{width / 2}' y='{depth + 14}'>{name}</text></g>
+      """)
+  }
+
+  right = size.z * (width + layer_gap) - layer_gap
+  Picture { svg: "{layers}", bounds: Bounds { left: 0, top: 0, right, bottom: depth + 16 } }
+}
+
+// The front of the piece is toward the bottom of the page.
+fn square(spot: Cube, size: Cube, fill: Str, edge: Str) -> Html {
+  x = spot.x * cell
+  y = (size.y - 1 - spot.y) * cell
+  "<rect x='{x}' y='{y}' width='{cell}' height='{cell}' fill='{fill}' stroke='{edge}'/>"
+}

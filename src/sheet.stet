@@ -1,0 +1,120 @@
+// Lays out the whole puzzle as one SVG document.
+import markup
+import ./parts { Label, Part }
+import ./picture { Paint }
+import ./puzzle { Puzzle }
+
+const page_width = 1040
+const margin = 40
+const gutter = 12
+const header_height = 190
+const heading_height = 64
+const part_card_height = 310
+
+const style: Html = """
+  <style>
+  text \{ font-family: Helvetica, Arial, sans-serif; font-size: 15px; fill: #2e2620 }
+  .title \{ font-family: Georgia, serif; font-size: 38px }
+  .heading \{ font-family: Georgia, serif; font-size: 24px }
+  .note \{ fill: #6f6458 }
+  .hint \{ font-size: 11px; fill: #6f6458; text-anchor: middle }
+  .badge \{ font-weight: bold; text-anchor: middle }
+  .card \{ fill: #fff; stroke: #e2dacd }
+  </style>
+  """
+
+// A strip across the page.
+data Section { svg: Html, height: Int }
+
+// `recipe` says how to get this puzzle again.
+pub fn draw(design: Puzzle, recipe: Str) -> Text {
+  pieces = parts.of(design)
+  var body = List<Html>(), height = 0
+  for section in [header(design, recipe), part_cards(pieces)] {
+    body.push("<g transform='translate({margin} {height})'>\n{section.svg}</g>\n")
+    height += section.height
+  }
+
+  height += margin
+  document: Html = """
+    <svg xmlns='http://www.w3.org/2000/svg' width='{page_width}' height='{height}' viewBox='0 0 {page_width} {height}'>
+    <title>A block puzzle in {pieces.size} pieces</title>
+    {style}
+    {picture.definitions()}<rect width='100%' height='100%' fill='#faf6ef'/>
+    {body}</svg>
+
+    """
+  document.xml()
+}
+
+fn header(design: Puzzle, recipe: Str) -> Section {
+  wood = Paint { fill: "#dfb782", edge: "#6b4e2c" }
+  target = picture.cubes(picture.painted(design.target.cubes, wood))
+  svg: Html = """
+    <text class='title' y='76'>A block puzzle in {design.steps.size} pieces</text>
+    <text y='110'>Glue {design.target.cubes.size} cubes into the pieces below, and build the solid on the right.</text>
+    <text y='132'>There's just one way to do it, apart from turning the whole solid.</text>
+    <text class='note' y='162'>{recipe}</text>
+    <g id='target'>{target.centered(850, 108, picture.percent_to_fit([target], 220, 156))}</g>
+    """
+  Section { svg, height: header_height }
+}
+
+fn card_width(columns: Int) -> Int { (page_width - 2 * margin + gutter) / columns - gutter }
+
+// Sets out the cards in rows, under a heading.
+fn card_grid(heading: Str, note: Str, cards: [Html], columns: Int, card_height: Int) -> Section {
+  width = card_width(columns)
+  var placed = List<Html>()
+  for index, card in cards {
+    x = index % columns * (width + gutter)
+    y = heading_height + index / columns * (card_height + gutter)
+    placed.push("""
+      <g transform='translate({x} {y})'><rect class='card' width='{width}' height='{card_height}' rx='10'/>
+      {card}</g>
+
+      """)
+  }
+
+  svg: Html = """
+    <text class='heading' y='26'>{heading}</text>
+    <text class='note' y='49'>{note}</text>
+    {placed}
+    """
+  Section {
+    svg,
+    height: heading_height + cards.size.ceil_div(columns) * (card_height + gutter) + 20,
+  }
+}
+
+fn badge(label: Label, x: Int) -> Html {
+  """
+    <circle cx='{x}' cy='27' r='13' fill='{label.pale}' stroke='{label.color}' stroke-width='3'/>
+    <text class='badge' x='{x}' y='32'>{label.letter}</text>
+    """
+}
+
+fn part_cards(pieces: [Part]) -> Section {
+  columns = 3
+  width = card_width(columns)
+
+  // All of the pieces are drawn to one scale.
+  views = pieces.map(part => part.front()) + pieces.map(part => part.back())
+  view_percent = picture.percent_to_fit(views, width / 2 - 16, 130)
+  plan_percent = picture.percent_to_fit(pieces.map(part => part.plan()), width - 28, 88)
+
+  var cards = List<Html>()
+  for part in pieces {
+    cards.push("""
+      <g class='part'>{badge(part.label, 28)}<text x='50' y='32'>{part.pose.size} cubes</text>
+      {part.front().centered(width / 4 + 2, 115, view_percent)}
+      <text class='hint' x='{width / 4 + 2}' y='196'>from the front</text>
+      {part.back().centered(width * 3 / 4 - 2, 115, view_percent)}
+      <text class='hint' x='{width * 3 / 4 - 2}' y='196'>from behind</text>
+      {part.plan().centered(width / 2, 256, plan_percent)}</g>
+      """)
+  }
+
+  note = "Each piece is shown from two sides, and then layer by layer from above, with its front toward you."
+  card_grid("The pieces", note, cards, columns, part_card_height)
+}
