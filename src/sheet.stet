@@ -1,8 +1,11 @@
 // Lays out the whole puzzle as one SVG document.
 import markup
+import ./answer
 import ./parts { Label, Part }
 import ./picture { Paint }
 import ./puzzle { Puzzle }
+import ./turns { Turn }
+import ./view
 
 const page_width = 1040
 const margin = 40
@@ -10,6 +13,8 @@ const gutter = 12
 const header_height = 190
 const heading_height = 64
 const part_card_height = 310
+const step_columns = 2
+const step_card_height = 300
 
 const style: Html = """
   <style>
@@ -30,7 +35,7 @@ data Section { svg: Html, height: Int }
 pub fn draw(design: Puzzle, recipe: Str) -> Text {
   pieces = parts.of(design)
   var body = List<Html>(), height = 0
-  for section in [header(design, recipe), part_cards(pieces)] {
+  for section in [header(design, recipe), part_cards(pieces), step_cards(design, pieces)] {
     body.push("<g transform='translate({margin} {height})'>\n{section.svg}</g>\n")
     height += section.height
   }
@@ -117,4 +122,40 @@ fn part_cards(pieces: [Part]) -> Section {
 
   note = "Each piece is shown from two sides, and then layer by layer from above, with its front toward you."
   card_grid("The pieces", note, cards, columns, part_card_height)
+}
+
+fn step_cards(design: Puzzle, pieces: [Part]) -> Section {
+  frames = answer.frames(design, pieces)
+  height = step_card_height - 66
+  middle = 52 + height / 2
+  seated_percent = picture.percent_to_fit(frames.map(frame => frame.seated), 146, height)
+  var cards = List<Html>()
+  for index, frame in frames {
+    moving_percent = picture.percent_to_fit([frame.moving], 276, height)
+    cards.push("""
+      <g class='step'><text class='heading' x='16' y='35'>{index + 1}</text>{badge(frame.label, 64)}
+      <text x='86' y='32'>{frame.instruction}</text>
+      {frame.moving.centered(152, middle, moving_percent)}
+      <path d='M302 60V{step_card_height - 20}' stroke='#eee8dd'/>
+      {frame.seated.centered(388, middle, seated_percent)}</g>
+      """)
+  }
+
+  cards.push(finished_card(design, pieces))
+  note = "Turn each piece as it's drawn, and move it along the arrow. The squares on the table mark the solid's base."
+  card_grid("The answer", note, cards, step_columns, step_card_height)
+}
+
+fn finished_card(design: Puzzle, pieces: [Part]) -> Html {
+  width = card_width(step_columns)
+  front = answer.finished(design, pieces, Turn { top: :up, spin: :zero })
+  back = answer.finished(design, pieces, view.about_face)
+  percent = picture.percent_to_fit([front, back], width / 2 - 30, 200)
+  """
+    <g class='finished'><text class='heading' x='16' y='35'>Finished</text>
+    {front.centered(width / 4 + 6, 156, percent)}
+    <text class='hint' x='{width / 4 + 6}' y='278'>from the front</text>
+    {back.centered(width * 3 / 4 - 6, 156, percent)}
+    <text class='hint' x='{width * 3 / 4 - 6}' y='278'>from behind</text></g>
+    """
 }

@@ -1,0 +1,42 @@
+import ./samples { shape }
+import ./solid
+
+fn two_piece_frames() -> List<Frame> {
+  base = Step { cubes: shape("000 100 010 110 001"), from: :up }
+  lid = Step { cubes: shape("101 011 111"), from: :right }
+  design = Puzzle(solid.parse("2x2x2"), [base, lid])
+  frames(design, parts.of(design))
+}
+
+test "each step names its piece and its move, and fades the earlier pieces" {
+  drawn = two_piece_frames()
+  expect drawn.map(frame => "{frame.label.letter}: {frame.instruction}")
+    == ["B: Set it on the table.", "A: Slide it in from the right."]
+  svg = each(drawn[1].moving, drawn[1].seated).svg.text()
+  expect (svg.count(Label.a.color), svg.count(Label.b.pale), svg.count(Label.b.color)) == (3, 5, 0)
+}
+
+expect instruction(Step { cubes: shape("001 101 201"), from: :up }, shape("000"))
+  == "Lower it from above. Steady it: it may tip."
+
+test "an arrow points the way that the piece moves" {
+  (from, angle) = each(
+    (Direction.up, "90.0"),
+    (Direction.left, "17.1"),
+    (Direction.right, "-162.9"),
+    (Direction.front, "-40.9"),
+    (Direction.back, "139.1"),
+  )
+  expect arrow(Step { cubes: shape("000"), from }, 4, []).svg.text().contains("rotate({angle})")
+}
+
+test "a piece on its way in is drawn clear of the others" (from: Direction) {
+  step = Step { cubes: shape("111"), from }
+  placed = grid.block(3, 3, 3).filter(cube => not sliding.is_in_way(step.cubes[0], from, cube))
+  scene = placed + drawn_back(step, standoff(step, placed))
+  for cube in scene {
+    expect view.is_visible(cube, scene) == view.is_visible(cube, placed + [cube])
+  }
+
+  expect view.is_visible(scene[scene.size - 1], scene)
+}
