@@ -1,6 +1,7 @@
 // Lays out the whole puzzle as one SVG document.
 import markup
 import ./answer
+import ./grid
 import ./parts { Label, Part }
 import ./picture { Paint }
 import ./puzzle { Puzzle }
@@ -14,7 +15,6 @@ const header_height = 190
 const heading_height = 64
 const part_card_height = 310
 const step_columns = 2
-const step_card_height = 300
 
 const style: Html = """
   <style>
@@ -126,7 +126,10 @@ fn part_cards(pieces: [Part]) -> Section {
 
 fn step_cards(design: Puzzle, pieces: [Part]) -> Section {
   frames = answer.frames(design, pieces)
-  height = step_card_height - 66
+
+  // A taller solid needs more room above it for the piece that's being lowered.
+  card_height = 210 + 30 * grid.extent(design.target.cubes).z.clamp(1, 7)
+  height = card_height - 66
   middle = 52 + height / 2
   seated_percent = picture.percent_to_fit(frames.map(frame => frame.seated), 146, height)
   var cards = List<Html>()
@@ -136,26 +139,26 @@ fn step_cards(design: Puzzle, pieces: [Part]) -> Section {
       <g class='step'><text class='heading' x='16' y='35'>{index + 1}</text>{badge(frame.label, 64)}
       <text x='86' y='32'>{frame.instruction}</text>
       {frame.moving.centered(152, middle, moving_percent)}
-      <path d='M302 60V{step_card_height - 20}' stroke='#eee8dd'/>
+      <path d='M302 60V{card_height - 20}' stroke='#eee8dd'/>
       {frame.seated.centered(388, middle, seated_percent)}</g>
       """)
   }
 
-  cards.push(finished_card(design, pieces))
+  cards.push(finished_card(design, pieces, card_height))
   note = "Turn each piece as it's drawn, and move it along the arrow. The squares on the table mark the solid's base."
-  card_grid("The answer", note, cards, step_columns, step_card_height)
+  card_grid("The answer", note, cards, step_columns, card_height)
 }
 
-fn finished_card(design: Puzzle, pieces: [Part]) -> Html {
+fn finished_card(design: Puzzle, pieces: [Part], height: Int) -> Html {
   width = card_width(step_columns)
   front = answer.finished(design, pieces, Turn { top: :up, spin: :zero })
   back = answer.finished(design, pieces, view.about_face)
-  percent = picture.percent_to_fit([front, back], width / 2 - 30, 200)
+  percent = picture.percent_to_fit([front, back], width / 2 - 30, height - 100)
   """
     <g class='finished'><text class='heading' x='16' y='35'>Finished</text>
-    {front.centered(width / 4 + 6, 156, percent)}
-    <text class='hint' x='{width / 4 + 6}' y='278'>from the front</text>
-    {back.centered(width * 3 / 4 - 6, 156, percent)}
-    <text class='hint' x='{width * 3 / 4 - 6}' y='278'>from behind</text></g>
+    {front.centered(width / 4 + 6, height / 2 + 6, percent)}
+    <text class='hint' x='{width / 4 + 6}' y='{height - 22}'>from the front</text>
+    {back.centered(width * 3 / 4 - 6, height / 2 + 6, percent)}
+    <text class='hint' x='{width * 3 / 4 - 6}' y='{height - 22}'>from behind</text></g>
     """
 }
