@@ -11,13 +11,14 @@ type CutCount = Int where it >= 1
 
 // Cuts a solid into a block puzzle with just one answer, and draws it as SVG.
 data Options {
-  solid: Text = "3x3x3",  // width, depth and height, in cubes
+  solid: Text?,  // a size such as 3x3x3 (the default), or pyramid, stairs, chair, arch or well
+  plan: cli.File?,  // read the solid from a file that draws its layers with # and .
   pieces: PieceCount?,  // how many pieces; by default, the square root of the number of cubes
   seed: u64?,  // which puzzle to make; by default, a new one each time
   out: cli.File?,  // save the SVG here, instead of printing it
   max_cuts: CutCount = 20_000,  // give up after this many cuts
   time_limit: Duration = 1m,  // start no new cut after this long
-}
+} where solid is none or plan is none, "give a SOLID or a --plan, but not both"
 
 Options is cli.Cli {
   solid as "SOLID", pieces as "-p --pieces N", seed as "-s --seed N", out as "-o --out FILE"
@@ -55,13 +56,38 @@ fn describe(rejected: Rejected) -> Text {
   reasons.filter(reason => reason.0 > 0).map(((count, why)) => "{count} {why}").join(", ")
 }
 
+// Returns the solid, and the arguments that name it.
+fn read_target(options: Options) -> (Solid, Text) {
+  if options.plan is some(plan) {
+    return (solid.parse_plan(io.read_text(plan.path())), "--plan {plan}")
+  }
+
+  name = options.solid else "3x3x3"
+  (solid.parse(name), name)
+}
+
+fn would_overwrite_plan(options: Options) -> Bool {
+  options.plan is some(plan)
+    and options.out is some(out)
+    and io.is_same_file(plan.path(), out.path())
+}
+
 fn run(options: Options) {
-  target = solid.parse(options.solid) catch e { fail Failure.bad_request("{e.message}") }
+  is_unsafe = would_overwrite_plan(options) catch e { fail Failure.bad_request("{e}") }
+  if is_unsafe { fail Failure.bad_request("--out would overwrite the plan") }
+
+  (target, target_name) = read_target(options) catch e {
+    fail Failure.bad_request(match e {
+      solid.Problem(problem) => "{problem.message}"
+      io.Error(reason) => "{reason}"
+    })
+  }
+
   piece_count = options.pieces else designer.usual_piece_count(target)
   seed = options.seed else u64(Random.below(1_000_000))
   Design { puzzle, rejected } = search(options, target, piece_count, seed)
 
-  recipe = "{options.solid} --pieces {piece_count} --seed {seed}"
+  recipe = "{target_name} --pieces {piece_count} --seed {seed}"
   svg = sheet.draw(puzzle, "cubecut {recipe}")
   io.save_or_print(options.out?.path(), add => add(svg)) catch e {
     fail Failure.write_failed("{e}")

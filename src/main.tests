@@ -1,5 +1,5 @@
 // These tests run the real main on a simulated machine.
-import server/scenarios { CommandResult, read_file, run_command }
+import server/scenarios { CommandResult, read_file, run_command, write_file }
 
 fn with_tool(scene: fn()) {
   scenarios.run(main, autostart: false, files: [("old.svg", "old")], scene)
@@ -58,5 +58,22 @@ test "it gives up at either limit, and leaves the old file alone" with scenarios
 test "a file that can't be saved exits with 3" with scenarios {
   with_tool(() => {
     expect run_command("-o no/such.svg") == failure(3, "\"no/such.svg\": no such file or folder")
+  })
+}
+
+test "it cuts each named solid" with scenarios {
+  with_tool(() => {
+    expect run_command("{each("pyramid", "stairs", "chair", "arch", "well")} -s 1").exit_code == 0
+  })
+}
+
+test "it reads a solid from a plan, and never overwrites the plan" with scenarios {
+  with_tool(() => {
+    write_file("a&b", "###\n###\n###\n\n###\n###\n...\n")
+    made = run_command("--plan a&b -s 1")
+    expect made.stdout.contains("Glue 15 cubes") and made.stdout.contains("a&amp;b")
+    expect run_command("--plan a&b -o ./a&b") == failure(2, "--out would overwrite the plan")
+    expect run_command("--plan x") == failure(2, "\"x\": no such file or folder")
+    expect run_command(each("--plan old.svg", "3x3x3 --plan a&b")).exit_code == 2
   })
 }

@@ -8,10 +8,21 @@ pub const max_cubes = 125
 pub type Solid { pub readonly cubes: List<Cube> }
 
 pub table Problem | message: LogLine {
-  unknown         | "the solid has to be a size, such as 3x3x3"
+  unknown         | "the solid has to be a size, such as 3x3x3, or one of pyramid, stairs, chair, arch and well"
   empty           | "the solid has no cubes"
   too_large       | "the solid has more than 125 cubes"
   not_joined      | "the solid's cubes aren't all joined face to face"
+  bad_mark        | "a plan can only have # for a cube, . for a gap, and blank lines between layers"
+  uneven_layers   | "each layer of a plan needs the same number of rows"
+}
+
+// Each plan has a space between its rows, and a bar between its layers.
+table Named | plan: Str {
+  pyramid   | "##### ##### ##### ##### #####|..... .###. .###. .###. .....|..... ..... ..#.. ..... ....."
+  stairs    | "### ### ### ###|### ### ### ...|### ### ... ...|### ... ... ..."
+  chair     | "#.# ... #.#|### ### ###|### ### ###|### ... ...|### ... ..."
+  arch      | "##.## ##.##|##.## ##.##|##### #####|.###. .###."
+  well      | "#### #..# #..# ####|#### #..# #..# ####|#### #..# #..# ####"
 }
 
 pub fn Solid.new(cubes: [Cube]) -> Solid {
@@ -21,8 +32,12 @@ pub fn Solid.new(cubes: [Cube]) -> Solid {
   Solid { cubes: grid.normalized(cubes) }
 }
 
-// Reads a block's width, depth and height, as in "4x3x2".
+// Reads a solid's name, or a block's width, depth and height, as in "4x3x2".
 pub fn parse(text: Str) -> Solid {
+  if Named.from_name(text) is some(named) {
+    return parse_plan(named.plan.replace(" ", "\n").replace("|", "\n\n"))
+  }
+
   sides = text.split('x').list()
   [width, depth, height] = sides else fail Problem.unknown
   Solid(grid.block(parse_side(width), parse_side(depth), parse_side(height)))
@@ -33,6 +48,27 @@ fn parse_side(text: Str) -> Int {
   side = text.to_int() else fail Problem.too_large
   if side > max_cubes { fail Problem.too_large }
   side
+}
+
+// Reads layers from the bottom up. Each is drawn from above, so its last row is the front.
+pub fn parse_plan(text: Str) -> Solid {
+  lines = text.lines().map(line => line.trim_end())
+  layers = lines.split_where(line => line.is_empty()).filter(rows => not rows.is_empty())
+  var cubes = List<Cube>()
+  for z, rows in layers {
+    if rows.size != layers[0].size { fail Problem.uneven_layers }
+    for row_index, row in rows {
+      for x, mark in row.bytes {
+        match mark {
+          '#' => cubes.push(Cube { x, y: rows.size - 1 - row_index, z })
+          '.' => {}
+          else => fail Problem.bad_mark
+        }
+      }
+    }
+  }
+
+  Solid(cubes)
 }
 
 // Returns each rotation that leaves the solid looking the same. Entry i of a rotation is the index
