@@ -17,7 +17,10 @@ pub data Design { puzzle: Puzzle, rejected: Rejected }
 pub type Failure = too_few_cubes | gave_up(Rejected)
 
 // With about this many pieces, a cut with only one way is neither trivial nor rare.
-pub fn usual_piece_count(target: Solid) -> PieceCount { target.cubes.size.isqrt().clamp(2, 12) }
+pub fn usual_piece_count(target: Solid) -> PieceCount {
+  // There's just one irregular shape of three cubes, so the pieces have to average at least four.
+  min(target.cubes.size.isqrt(), target.cubes.size / 4).clamp(2, 12)
+}
 
 // Asks `may_cut` before each cut, and gives up when it says no. It has no other effect, so a seed
 // always leads to the same design.

@@ -55,3 +55,9 @@ test "it gives up when no cut has just one way" {
 
 expect design_block("2x2x2", 3, 1) fails Failure.too_few_cubes
 expect ["1x1x1", "3x3x3", "4x4x4"].map(size => usual_piece_count(solid.parse(size))) == [2, 5, 8]
+
+test "the usual number of pieces suits a very small solid" {
+  target = solid.parse(each("2x2x2", "3x3x1", "3x2x2"))
+  made = design(target, usual_piece_count(target), 1, rejected => rejected.total() < 200)
+  expect made.puzzle.target == target
+}

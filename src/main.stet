@@ -13,7 +13,7 @@ type CutCount = Int where it >= 1
 data Options {
   solid: Text?,  // a size such as 3x3x3 (the default), or pyramid, stairs, chair, arch or well
   plan: cli.File?,  // read the solid from a file that draws its layers with # and .
-  pieces: PieceCount?,  // how many pieces; by default, the square root of the number of cubes
+  pieces: PieceCount?,  // how many pieces; by default, about the square root of the number of cubes
   seed: u64?,  // which puzzle to make; by default, a new one each time
   out: cli.File?,  // save the SVG here, instead of printing it
   max_cuts: CutCount = 20_000,  // give up after this many cuts
@@ -53,7 +53,10 @@ fn describe(rejected: Rejected) -> Text {
     (rejected.several_ways, "fit in several ways"),
   ]
 
-  reasons.filter(reason => reason.0 > 0).map(((count, why)) => "{count} {why}").join(", ")
+  reasons
+    .filter(reason => reason.0 > 0)
+    .map(((count, why)) => "{count.with_commas()} {why}")
+    .join(", ")
 }
 
 // Returns the solid, and the arguments that name it.
@@ -94,7 +97,9 @@ fn run(options: Options) {
   }
 
   earlier = if rejected.total() == 0 { "" } else { " (before it, {describe(rejected)})" }
-  io.print_error("cubecut {recipe}: cut {rejected.total() + 1} fits in just one way{earlier}")
+  io.print_error(
+    "cubecut {recipe}: cut {(rejected.total() + 1).with_commas()} fits in just one way{earlier}"
+  )
 }
 
 fn report_error(exit_code: u8, message: Str) -> u8 {
