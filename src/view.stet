@@ -75,5 +75,5 @@ fn pose_faults(pose: [Cube]) -> List<Int> {
 
   size = grid.extent(pose)
   tips = if sliding.balances(pose, []) { 0 } else { 1 }
-  [never_seen, size.z, tips, pose.sum(cube => cube.z), seen_once, size.y]
+  [never_seen, size.z, tips, pose.sum(cube => cube.z), size.y, seen_once]
 }
