@@ -81,19 +81,71 @@ pub fn is_block(cubes: [Cube]) -> Bool {
   cubes.size == size.x * size.y * size.z
 }
 
-// Returns whether the cubes would be one piece if they were glued wherever two faces meet.
-pub fn is_joined(cubes: [Cube]) -> Bool {
-  first = cubes.first() else return false
-  var unreached = Set.of(cubes[1..]), waiting: List<Cube> = [first]
-  while waiting.pop() is some(cube) {
-    for direction in Direction.all {
-      neighbor = cube.moved(direction)
-      if unreached.has(neighbor) {
-        _ = unreached.swap_remove(neighbor)
-        waiting.push(neighbor)
+pub spec fn share_a_face(a: Cube, b: Cube) -> Bool {
+  (a.x - b.x).abs() + (a.y - b.y).abs() + (a.z - b.z).abs() == 1
+}
+
+// Whether the cubes that are in `part` would come away from the rest, having no face to glue.
+pub spec fn comes_away(part: [Cube], cubes: [Cube]) -> Bool {
+  (any cube in cubes { part.has(cube) })
+    and (any cube in cubes { not part.has(cube) })
+    and every a in cubes {
+      every b in cubes {
+        if share_a_face(a, b) { part.has(a) == part.has(b) }
       }
     }
+}
+
+pub spec fn holds_together(cubes: [Cube]) -> Bool {
+  cubes.size > 0 and every part: List<Cube> { not comes_away(part, cubes) }
+}
+
+// Returns whether the cubes would be one piece if they were glued wherever two faces meet.
+pub fn is_joined(cubes: [Cube]) -> Bool {
+  claim result == holds_together(cubes)
+
+  first = cubes.first() else return false
+  var unreached = Set.of(cubes), waiting: List<Cube> = [first]
+  unreached.swap_remove(first)
+  while waiting.pop() is some(cube) {
+    invariant not unreached.has(first)
+    invariant every other: Cube {
+      if unreached.has(other) { cubes.has(other) }
+    }
+
+    invariant every other in waiting { cubes.has(other) and not unreached.has(other) }
+    invariant every a in cubes {
+      every b in cubes {
+        if share_a_face(a, b) and unreached.has(b) { unreached.has(a) or waiting.has(a) }
+      }
+    }
+
+    invariant every part: List<Cube> {
+      if comes_away(part, cubes) {
+        every other in cubes { unreached.has(other) or part.has(other) == part.has(first) }
+      }
+    }
+
+    reach_neighbors(cube, edit unreached, edit waiting)
   }
 
+  prove unreached.is_empty() or comes_away(unreached.keys(), cubes)
   unreached.is_empty()
+}
+
+// Moves the cube's neighbors from `unreached` to `waiting`.
+fn reach_neighbors(cube: Cube, edit unreached: Set<Cube>, edit waiting: List<Cube>) {
+  claim every other: Cube {
+    unreached.has(other) == ((old unreached).has(other) and not share_a_face(cube, other))
+  }
+
+  claim every other: Cube {
+    waiting.has(other)
+      == ((old waiting).has(other) or ((old unreached).has(other) and share_a_face(cube, other)))
+  }
+
+  for direction in Direction.all {
+    neighbor = cube.moved(direction)
+    if unreached.swap_remove(neighbor) { waiting.push(neighbor) }
+  }
 }

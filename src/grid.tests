@@ -12,3 +12,5 @@ test "cubes are joined by faces, and not by edges or corners" {
   expect is_joined(shape("111 000 110 100"))
   expect not is_joined(shape(each("000 110", "000 111", "000 100 300 400", "")))
 }
+
+expect is_joined(shape("000 000"))
