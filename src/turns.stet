@@ -1,5 +1,6 @@
 // The 24 ways to turn a shape in the hand. None of them is a reflection.
 import ./grid { Cube, Direction }
+import ./motions { spot }
 
 pub type Spin = zero | quarter | half | three_quarters
 
@@ -9,6 +10,8 @@ pub data Turn { top: Direction, spin: Spin }
 pub const all: List<Turn> = Direction.all.flat_map(top => Spin.all.map(spin => Turn { top, spin }))
 
 pub fn Turn.apply(self, cube: Cube) -> Cube {
+  claim spot(result) == spot(cube).turned(self)
+
   Cube { x, y, z } = cube
   tipped = match @top {
     :up => cube
