@@ -37,7 +37,7 @@ pub fn frames(design: Puzzle, pieces: [Part]) -> List<Frame> {
 // Draws the whole solid after a turn, with each piece in its own color.
 pub fn finished(design: Puzzle, pieces: [Part], turn: Turn) -> Picture {
   picture.cubes(pieces.flat_map(part => {
-    turned = design.steps[part.step].cubes.map(cube => turn.apply(cube))
+    turned = turn.in_place(design.steps[part.step].cubes)
     picture.painted(turned, part.label.paint())
   }))
 }

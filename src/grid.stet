@@ -1,5 +1,6 @@
 // Unit cubes on a grid, and the shapes that they make. Seen from the front, x runs to the right, y
 // away from the viewer and z up, so the axes are right-handed.
+import ./motions
 
 pub data Cube { x: Int, y: Int, z: Int }
 
@@ -30,9 +31,17 @@ pub fn Cube.moved(self, direction: Direction, distance: Int = 1) -> Cube {
   }
 }
 
+pub spec fn is_low_corner(low: Cube, cubes: [Cube]) -> Bool {
+  (every cube in cubes { low.x <= cube.x and low.y <= cube.y and low.z <= cube.z })
+    and (any cube in cubes { cube.x == low.x })
+    and (any cube in cubes { cube.y == low.y })
+    and any cube in cubes { cube.z == low.z }
+}
+
 // Returns the low corner of the smallest box that holds the cubes.
 pub fn low_corner(cubes: [Cube]) -> Cube {
   require cubes.size > 0
+  claim is_low_corner(result, cubes)
 
   var low = cubes[0]
   for cube in cubes {
@@ -58,10 +67,27 @@ pub fn extent(cubes: [Cube]) -> Cube {
   size
 }
 
+pub spec fn has_no_repeats(cubes: [Cube]) -> Bool { cubes.all_distinct(cube => cube) }
+
+pub spec fn is_normal(cubes: [Cube]) -> Bool {
+  has_no_repeats(cubes) and cubes.is_sorted() and is_low_corner(Cube { x: 0, y: 0, z: 0 }, cubes)
+}
+
 // Moves a shape to the origin and sorts it, so that it equals any shifted copy of itself.
 pub fn normalized(cubes: [Cube]) -> List<Cube> {
+  claim motions.is_turned_copy(cubes, motions.upright, result)
+  claim result.size == cubes.size
+  claim if has_no_repeats(cubes) { is_normal(result) }
+
   low = low_corner(cubes)
-  cubes.map(cube => cube.minus(low)).sorted()
+  spec shift = motions.shifting(motions.spot(low).negated())
+  moved = cubes.map(cube => cube.minus(low))
+  prove shift.moves_each(cubes, moved)
+  prove is_low_corner(Cube { x: 0, y: 0, z: 0 }, moved)
+  spec unsorted = moved
+  in_order = moved.sorted()
+  proof motions.carries_in_any_order(shift, cubes, unsorted, in_order)
+  in_order
 }
 
 pub fn block(width: Int, depth: Int, height: Int) -> List<Cube> {

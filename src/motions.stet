@@ -39,11 +39,21 @@ pub spec fn Spot.turned(self, turn: Turn) -> Spot {
 // bend nor mirror.
 pub spec data Motion { turn: Turn, shift: Spot }
 
+pub const upright = Turn { top: :up, spin: :zero }
+
+pub spec fn shifting(shift: Spot) -> Motion { Motion { turn: upright, shift } }
+
+pub spec fn turning(turn: Turn) -> Motion { Motion { turn, shift: Spot { x: 0, y: 0, z: 0 } } }
+
 pub spec fn Motion.apply(self, point: Spot) -> Spot { point.turned(@turn).plus(@shift) }
 
 pub spec fn Motion.moves(self, from: Cube, to: Cube) -> Bool {
   opaque
   @apply(spot(from)) == spot(to)
+}
+
+pub spec fn Motion.moves_each(self, from: [Cube], to: [Cube]) -> Bool {
+  from.size == to.size and every index in 0..from.size { @moves(from[index], to[index]) }
 }
 
 // Whether the motion puts the first shape exactly where the second is.
@@ -60,6 +70,11 @@ pub spec fn Motion.carries(self, from: [Cube], to: [Cube]) -> Bool {
 // Whether one shape can be turned and shifted onto the other, with no mirror.
 pub spec fn are_congruent(a: [Cube], b: [Cube]) -> Bool {
   any motion: Motion { motion.carries(a, b) }
+}
+
+// Whether the second shape is the first after this turn and some shift.
+pub spec fn is_turned_copy(from: [Cube], turn: Turn, to: [Cube]) -> Bool {
+  any motion: Motion { motion.turn == turn and motion.carries(from, to) }
 }
 
 // The signed volume that three corners span from a fourth. A mirror changes its sign.

@@ -1,6 +1,7 @@
 // The drawings that a woodworker glues the pieces from.
 import markup
 import ./grid { Cube }
+import ./motions { are_congruent }
 import ./picture { Bounds, Paint, Picture }
 import ./puzzle { Puzzle }
 import ./view
@@ -29,15 +30,27 @@ pub fn Label.paint(self) -> Paint { Paint { fill: @color, edge: ink } }
 // A piece as it's drawn for gluing, and the index of the step that puts it in.
 pub data Part { label: Label, pose: List<Cube>, step: Int }
 
+spec fn is_pose_of(design: Puzzle, step: Int, pose: [Cube]) -> Bool {
+  0 <= step < design.steps.size and are_congruent(design.steps[step].cubes, pose)
+}
+
 // Labels the pieces by size and shape, so that the letters don't give away the order.
 pub fn of(design: Puzzle) -> List<Part> {
+  // Each card shows the piece of its own step, and never a mirror image of it.
+  claim result.size == design.steps.size
+  claim every part in result { is_pose_of(design, part.step, part.pose) }
+
   var poses = List<(Int, List<Cube>, Int)>()
   for index, step in design.steps {
+    invariant every entry in poses { is_pose_of(design, entry.2, entry.1) }
+
     poses.push((step.cubes.size, view.best_pose(step.cubes), index))
   }
 
   var parts = List<Part>()
   for rank, (_, pose, step) in poses.sorted() {
+    invariant every part in parts { is_pose_of(design, part.step, part.pose) }
+
     parts.push(Part { label: Label.all[rank], pose, step })
   }
 
@@ -47,6 +60,8 @@ pub fn of(design: Puzzle) -> List<Part> {
 pub fn Part.front(self) -> Picture { picture.cubes(picture.painted(@pose, @label.paint())) }
 
 pub fn Part.back(self) -> Picture {
+  claim before picture.painted(shape, _) { are_congruent(@pose, shape) }
+
   picture.cubes(picture.painted(view.about_face.shape(@pose), @label.paint()))
 }
 

@@ -1,6 +1,6 @@
 // The 24 ways to turn a shape in the hand. None of them is a reflection.
-import ./grid { Cube, Direction }
-import ./motions { spot }
+import ./grid { Cube, Direction, has_no_repeats, is_normal }
+import ./motions { are_congruent, is_turned_copy, spot }
 
 pub type Spin = zero | quarter | half | three_quarters
 
@@ -30,21 +30,84 @@ pub fn Turn.apply(self, cube: Cube) -> Cube {
   }
 }
 
+// Returns the shape after a turn about the origin, with its cubes in the same order.
+pub fn Turn.in_place(self, cubes: [Cube]) -> List<Cube> {
+  claim motions.turning(self).moves_each(cubes, result)
+
+  cubes.map(cube => @apply(cube))
+}
+
 // Returns the shape after the turn, moved back to the origin.
 pub fn Turn.shape(self, cubes: [Cube]) -> List<Cube> {
-  grid.normalized(cubes.map(cube => @apply(cube)))
+  claim is_turned_copy(cubes, self, result)
+  claim if has_no_repeats(cubes) { is_normal(result) }
+
+  turned = @in_place(cubes)
+  moved = grid.normalized(turned)
+  proof motions.turn_then_shift(cubes, self, turned, moved)
+  moved
 }
 
 // Returns each different way that the shape can lie.
 pub fn orientations(cubes: [Cube]) -> List<List<Cube>> {
+  // None is a mirror image, and no turn is left out.
+  claim every pose in result { are_congruent(cubes, pose) }
+  claim every turn: Turn {
+    any pose in result { is_turned_copy(cubes, turn, pose) }
+  }
+
+  claim if has_no_repeats(cubes) {
+    every pose in result { is_normal(pose) }
+  }
+
   var found = List<List<Cube>>()
-  for turn in all { found.push_unique(turn.shape(cubes)) }
+  for at, turn in all {
+    invariant every pose in found { are_congruent(cubes, pose) }
+    invariant if has_no_repeats(cubes) {
+      every pose in found { is_normal(pose) }
+    }
+
+    invariant every earlier in 0..at {
+      any pose in found { is_turned_copy(cubes, all[earlier], pose) }
+    }
+
+    found.push_unique(turn.shape(cubes))
+  }
+
+  prove every turn: Turn { all.has(turn) }
   found
 }
 
 // Returns whether one shape can be turned and shifted onto the other.
 pub fn is_same_shape(a: [Cube], b: [Cube]) -> Bool {
-  a.size == b.size and orientations(a).has(grid.normalized(b))
+  claim if result { are_congruent(a, b) }
+  claim if has_no_repeats(a) and has_no_repeats(b) and are_congruent(a, b) { result }
+
+  spec is_match = has_no_repeats(a) and has_no_repeats(b) and are_congruent(a, b)
+  proof if is_match { motions.congruent_shapes_have_one_size(a, b) }
+  if a.size != b.size { return false }
+
+  poses = orientations(a)
+  wanted = grid.normalized(b)
+  proof motions.congruence_reverses(b, wanted)
+  proof if poses.has(wanted) { motions.congruence_chains(a, wanted, b) }
+  proof if is_match { motions.congruence_chains(a, b, wanted) }
+  prove every turn: Turn {
+    every pose in poses {
+      if is_match and is_turned_copy(a, turn, pose) and is_turned_copy(a, turn, wanted) {
+        pose == wanted
+      }
+    }
+  } by {
+    motions.same_turn_leaves_a_shift(a, turn, pose, wanted)
+    motions.shifted_normal_shapes_are_equal(pose, wanted)
+  }
+
+  prove if is_match {
+    any turn: Turn { is_turned_copy(a, turn, wanted) }
+  }
+
+  poses.has(wanted)
 }
 
 // The signed volume that three vectors span. A mirror changes its sign.

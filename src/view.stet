@@ -1,6 +1,7 @@
 // How cubes look from the front right and above. The view isn't isometric, since that would put
 // cubes exactly behind one another.
 import ./grid { Cube }
+import ./motions
 import ./sliding
 import ./turns { Turn }
 
@@ -59,13 +60,15 @@ pub const about_face = Turn { top: :up, spin: :half }
 
 // Turns a piece to lie the way that's easiest to copy from a drawing of each side.
 pub fn best_pose(piece: [Cube]) -> List<Cube> {
+  claim motions.are_congruent(piece, result)
+
   poses = turns.orientations(piece).sorted()
   poses.min_by(pose => pose_faults(pose)) else panic("every shape has an orientation")
 }
 
 // Lists what makes a pose hard to read, worst first.
 fn pose_faults(pose: [Cube]) -> List<Int> {
-  behind = pose.map(cube => about_face.apply(cube))
+  behind = about_face.in_place(pose)
   var never_seen = 0, seen_once = 0
   for index, cube in pose {
     views = [is_visible(cube, pose), is_visible(behind[index], behind)].count(shows => shows)

@@ -171,3 +171,111 @@ pub proof fn congruence_chains(a: [Cube], b: [Cube], c: [Cube]) {
     carries_chain(first, second, a, b, c)
   }
 }
+
+pub proof fn carries_in_any_order(motion: Motion, from: [Cube], moved: [Cube], to: [Cube]) {
+  require motion.moves_each(from, moved)
+  require (every cube in moved { to.has(cube) }), every cube in to { moved.has(cube) }
+  claim motion.carries(from, to)
+
+  unfold motion.carries(from, to)
+}
+
+pub proof fn turn_then_shift(from: [Cube], turn: Turn, turned: [Cube], to: [Cube]) {
+  require turning(turn).moves_each(from, turned), is_turned_copy(turned, upright, to)
+  claim is_turned_copy(from, turn, to)
+
+  carries_in_any_order(turning(turn), from, turned, turned)
+  prove chained(turn, upright) == turn by { cases turn.top, turn.spin }
+  prove every shift: Motion {
+    if shift.turn == upright and shift.carries(turned, to) { is_turned_copy(from, turn, to) }
+  } by {
+    unfold turning(turn).then(shift)
+    carries_chain(turning(turn), shift, from, turned, to)
+  }
+}
+
+// Two copies of a shape that have had the same turn differ only by a shift.
+pub proof fn same_turn_leaves_a_shift(from: [Cube], turn: Turn, a: [Cube], b: [Cube]) {
+  require is_turned_copy(from, turn, a), is_turned_copy(from, turn, b)
+  claim is_turned_copy(a, upright, b)
+
+  prove chained(undone(turn), turn) == upright by { cases turn.top, turn.spin }
+  prove every first: Motion {
+    every second: Motion {
+      if first.turn == turn
+          and second.turn == turn
+          and first.carries(from, a)
+          and second.carries(from, b) {
+        is_turned_copy(a, upright, b)
+      }
+    }
+  } by {
+    unfold first.inverse()
+    unfold first.inverse().then(second)
+    carries_undo(first, from, a)
+    carries_chain(first.inverse(), second, a, from, b)
+  }
+}
+
+pub proof fn congruence_reverses(a: [Cube], b: [Cube]) {
+  require are_congruent(a, b)
+  claim are_congruent(b, a)
+
+  prove every motion: Motion {
+    if motion.carries(a, b) { are_congruent(b, a) }
+  } by {
+    carries_undo(motion, a, b)
+  }
+}
+
+proof fn carries_to_no_fewer(motion: Motion, a: [Cube], b: [Cube]) {
+  require motion.carries(a, b), grid.has_no_repeats(a)
+  claim a.size <= b.size
+
+  unfold motion.carries(a, b)
+  pigeonhole_in_range(
+    a,
+    cube => b.find_where(other => motion.moves(cube, other)) else -1,
+    0,
+    b.size,
+  )
+}
+
+pub proof fn congruent_shapes_have_one_size(a: [Cube], b: [Cube]) {
+  require are_congruent(a, b), grid.has_no_repeats(a), grid.has_no_repeats(b)
+  claim a.size == b.size
+
+  prove every motion: Motion {
+    if motion.carries(a, b) { a.size == b.size }
+  } by {
+    carries_undo(motion, a, b)
+    carries_to_no_fewer(motion, a, b)
+    carries_to_no_fewer(motion.inverse(), b, a)
+  }
+}
+
+pub proof fn shifted_normal_shapes_are_equal(a: [Cube], b: [Cube]) {
+  require is_turned_copy(a, upright, b), grid.is_normal(a), grid.is_normal(b)
+  claim a == b
+
+  prove every motion: Motion {
+    if motion.turn == upright and motion.carries(a, b) { a == b }
+  } by {
+    shift_between_normal_shapes_is_none(motion, a, b)
+  }
+}
+
+proof fn shift_between_normal_shapes_is_none(motion: Motion, a: [Cube], b: [Cube]) {
+  require motion.turn == upright, motion.carries(a, b), grid.is_normal(a), grid.is_normal(b)
+  claim a == b
+
+  unfold motion.carries(a, b)
+  prove every p in a {
+    every q in b {
+      if motion.moves(p, q) { spot(p).plus(motion.shift) == spot(q) }
+    }
+  }
+
+  prove motion.shift == Spot { x: 0, y: 0, z: 0 }
+  same_members_sorted(a, b, (p, q) => p < q)
+}
