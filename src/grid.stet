@@ -51,20 +51,27 @@ pub fn low_corner(cubes: [Cube]) -> Cube {
   low
 }
 
-// Returns the width, depth and height of the smallest box that holds the cubes.
-pub fn extent(cubes: [Cube]) -> Cube {
-  low = low_corner(cubes)
-  var size = Cube { x: 1, y: 1, z: 1 }
-  for cube in cubes {
-    reach = cube.minus(low)
-    size = Cube {
-      x: max(size.x, reach.x + 1),
-      y: max(size.y, reach.y + 1),
-      z: max(size.z, reach.z + 1),
-    }
+fn high_corner(cubes: [Cube]) -> Cube {
+  require cubes.size > 0
+  claim every cube in cubes {
+    cube.x <= result.x and cube.y <= result.y and cube.z <= result.z
   }
 
-  size
+  claim any cube in cubes { cube.x == result.x }
+  claim any cube in cubes { cube.y == result.y }
+  claim any cube in cubes { cube.z == result.z }
+
+  var high = cubes[0]
+  for cube in cubes {
+    high = Cube { x: max(high.x, cube.x), y: max(high.y, cube.y), z: max(high.z, cube.z) }
+  }
+
+  high
+}
+
+// Returns the width, depth and height of the smallest box that holds the cubes.
+pub fn extent(cubes: [Cube]) -> Cube {
+  high_corner(cubes).minus(low_corner(cubes)).plus(Cube { x: 1, y: 1, z: 1 })
 }
 
 pub spec fn has_no_repeats(cubes: [Cube]) -> Bool { cubes.all_distinct(cube => cube) }
@@ -101,10 +108,61 @@ pub fn block(width: Int, depth: Int, height: Int) -> List<Cube> {
   cubes
 }
 
+spec fn is_between(low: Cube, cube: Cube, high: Cube) -> Bool {
+  low.x <= cube.x <= high.x and low.y <= cube.y <= high.y and low.z <= cube.z <= high.z
+}
+
+spec fn is_box(cubes: [Cube], low: Cube, high: Cube) -> Bool {
+  every cube: Cube { cubes.has(cube) == is_between(low, cube, high) }
+}
+
+pub spec fn fills_a_box(cubes: [Cube]) -> Bool {
+  any low: Cube {
+    any high: Cube { is_box(cubes, low, high) }
+  }
+}
+
 // Returns whether the cubes make a plain bar, slab or block.
 pub fn is_block(cubes: [Cube]) -> Bool {
-  size = extent(cubes)
-  cubes.size == size.x * size.y * size.z
+  claim result == fills_a_box(cubes)
+
+  low = low_corner(cubes)
+  high = high_corner(cubes)
+  is_full = find_gap(cubes, low, high) is none
+  prove is_full == is_box(cubes, low, high)
+  is_full
+}
+
+// Returns a place between the two corners that has no cube.
+fn find_gap(cubes: [Cube], low: Cube, high: Cube) -> Cube? {
+  claim if result is some(gap) { is_between(low, gap, high) and not cubes.has(gap) }
+  claim if result is none {
+    every at: Cube {
+      if is_between(low, at, high) { cubes.has(at) }
+    }
+  }
+
+  for x in low.x..high.x + 1 {
+    invariant every at: Cube {
+      if is_between(low, at, high) and at.x < x { cubes.has(at) }
+    }
+
+    for y in low.y..high.y + 1 {
+      invariant every at: Cube {
+        if is_between(low, at, high) and at.x == x and at.y < y { cubes.has(at) }
+      }
+
+      for z in low.z..high.z + 1 {
+        invariant every at: Cube {
+          if is_between(low, at, high) and at.x == x and at.y == y and at.z < z { cubes.has(at) }
+        }
+
+        if not cubes.has(Cube { x, y, z }) { return Cube { x, y, z } }
+      }
+    }
+  }
+
+  none
 }
 
 pub spec fn share_a_face(a: Cube, b: Cube) -> Bool {

@@ -1,8 +1,12 @@
 // A finished design. The only way to get one is to pass every check.
 import ./grid { Cube }
-import ./sliding { Step, collides, placed_by }
+import ./motions { are_congruent }
+import ./sliding { Step, collides, meets, placed_by }
 import ./solid { Solid }
+import ./turns
 import ./ways
+
+part proofs/puzzle
 
 pub type Puzzle { pub readonly target: Solid, pub readonly steps: List<Step> }
   // Each cube of the solid is in exactly one piece, and no piece sticks out.
@@ -13,8 +17,13 @@ pub type Puzzle { pub readonly target: Solid, pub readonly steps: List<Step> }
   // No piece comes up through the table, or is left in the air.
   claim every step in @steps { step.from != :down }
   claim every index, step in @steps { rests(step, placed_by(@steps[..index])) }
-  // These two hold as far as the functions that they call are right, which is tested.
-  claim every step in @steps { grid.is_joined(step.cubes) }
+  // Each piece after the first has a face against an earlier one.
+  claim every index, step in @steps { index == 0 or meets(step.cubes, placed_by(@steps[..index])) }
+  // Each piece can be glued, none is a plain bar, slab or block, and no two are the same shape.
+  claim every step in @steps { grid.holds_together(step.cubes) }
+  claim every step in @steps { not grid.fills_a_box(step.cubes) }
+  claim all_differ(@steps)
+  // This holds as far as the count is right, which is tested.
   claim ways.count(@target, pieces_of(@steps), 2) == 1
 
 spec fn never_collides(step: Step, placed: [Cube]) -> Bool {
@@ -33,9 +42,28 @@ spec fn rests(step: Step, placed: [Cube]) -> Bool {
   }
 }
 
+spec fn all_differ(steps: [Step]) -> Bool {
+  every index, step in steps {
+    every earlier in 0..index { not are_congruent(step.cubes, steps[earlier].cubes) }
+  }
+}
+
+fn has_twins(steps: [Step]) -> Bool {
+  proved require every step in steps { grid.has_no_repeats(step.cubes) }
+  claim result == not all_differ(steps)
+
+  for index, step in steps {
+    for earlier in 0..index {
+      if turns.is_same_shape(step.cubes, steps[earlier].cubes) { return true }
+    }
+  }
+
+  false
+}
+
 fn pieces_of(steps: [Step]) -> List<List<Cube>> { steps.map(step => step.cubes) }
 
-pub type Flaw = bad_fill | loose_cubes | cannot_assemble | several_ways
+pub type Flaw = bad_fill | loose_cubes | plain_piece | twin_pieces | cannot_assemble | several_ways
 
 // Accepts the steps as a puzzle, or fails with the first rule that they break.
 pub fn Puzzle.new(target: Solid, steps: [Step]) -> Puzzle {
@@ -45,6 +73,9 @@ pub fn Puzzle.new(target: Solid, steps: [Step]) -> Puzzle {
   if not target.cubes.all(cube => cubes.count(other => other == cube) == 1) { fail Flaw.bad_fill }
   if not cubes.all(cube => target.cubes.has(cube)) { fail Flaw.bad_fill }
   if not steps.all(step => grid.is_joined(step.cubes)) { fail Flaw.loose_cubes }
+  proof no_cube_is_placed_twice(steps)
+  if steps.any(step => grid.is_block(step.cubes)) { fail Flaw.plain_piece }
+  if has_twins(steps) { fail Flaw.twin_pieces }
   for index, step in steps {
     if not sliding.can_place(step.cubes, step.from, placed_by(steps[..index])) {
       fail Flaw.cannot_assemble

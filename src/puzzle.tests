@@ -26,15 +26,43 @@ test "a piece that's left in the air, comes from below or hits another is refuse
   expect Puzzle(small_cube(), steps) fails Flaw.cannot_assemble
 }
 
+test "a piece that touches no earlier one is refused" {
+  [left, middle, right] =
+    from_above("000 010 100, 110 210 200 300, 310 410 400 500 510") else panic("there are three")
+  expect Puzzle(solid.parse("6x2x1"), [left, right, middle]) fails Flaw.cannot_assemble
+}
+
+test "a single cube, a bar or a slab is refused, first or last" {
+  cut = each(
+    "000 100 010 110 001 101 011, 111",
+    "000 100 010 110 001 101, 011 111",
+    "000 100, 010 110 001 101 011 111",
+    "000 100 010 110, 001 101 011 111",
+  )
+  expect Puzzle(small_cube(), from_above(cut)) fails Flaw.plain_piece
+}
+
+test "two pieces of one shape are refused, though they fit in just one way" {
+  steps = from_above("000 100 010 001, 110 101 011 111")
+  expect ways.count(small_cube(), pieces_of(steps), 2) == 1
+  expect Puzzle(small_cube(), steps) fails Flaw.twin_pieces
+}
+
+test "two pieces may be mirror images" {
+  steps = from_above("000 100 110 111, 200 210 310 311")
+  expect turns.is_same_shape(samples.mirrored(steps[0].cubes), steps[1].cubes)
+  expect Puzzle(Solid(placed_by(steps)), steps) succeeds
+}
+
 test "pieces that fit in a second way are refused" {
-  // The single cube can go at either end of the bar, or between the other two.
-  steps = from_above("000, 100 200, 300 400 500")
-  expect Puzzle(solid.parse("6x1x1"), steps) fails Flaw.several_ways
+  // The first two make a slab, which can be turned end for end.
+  steps = from_above("000 010 100, 110 200 210 300 310, 400 410 500 600, 510 610 700 710 800 810")
+  expect Puzzle(solid.parse("9x2x1"), steps) fails Flaw.several_ways
 }
 
 test "a mirror image of the answer is a second way" {
-  // The solid is a corner with two long arms, and the short piece can be either of them.
-  steps = from_above("001 000 010 020, 100 200")
+  // The solid is a corner with two hooked arms, and the short piece can be either of them.
+  steps = from_above("001 000 010 020 021, 100 200 201")
   target = Solid(placed_by(steps))
   expect ways.count(target, pieces_of(steps), 99) == 2
   expect Puzzle(target, steps) fails Flaw.several_ways

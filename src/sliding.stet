@@ -45,8 +45,16 @@ pub fn is_supported(cube: Cube, placed: [Cube]) -> Bool {
   cube.z == 0 or placed.has(cube.moved(:down))
 }
 
+pub spec fn meets(piece: [Cube], placed: [Cube]) -> Bool {
+  any cube in piece {
+    any other in placed { grid.share_a_face(cube, other) }
+  }
+}
+
 // A piece that touched nothing would have to be positioned by eye.
 pub fn touches(piece: [Cube], placed: [Cube]) -> Bool {
+  claim result == meets(piece, placed)
+
   piece.any(cube => Direction.all.any(side => placed.has(cube.moved(side))))
 }
 

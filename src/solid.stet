@@ -4,8 +4,11 @@ import ./turns
 
 pub const max_cubes = 125
 
-// The cubes are joined, and stand on the table, which is at z = 0.
 pub type Solid { pub readonly cubes: List<Cube> }
+  claim 1 <= @cubes.size <= max_cubes
+  // No cube is listed twice, and the lowest stand on the table, which is at z = 0.
+  claim grid.has_no_repeats(@cubes)
+  claim grid.is_low_corner(Cube { x: 0, y: 0, z: 0 }, @cubes)
 
 pub table Problem | message: LogLine {
   unknown         | "the solid has to be a size, such as 3x3x3, or one of pyramid, stairs, chair, arch and well"
@@ -28,6 +31,7 @@ table Named | plan: Str {
 pub fn Solid.new(cubes: [Cube]) -> Solid {
   if cubes.is_empty() { fail Problem.empty }
   if cubes.size > max_cubes { fail Problem.too_large }
+  if Set.of(cubes).size != cubes.size { panic("neither a size nor a plan gives a cube twice") }
   if not grid.is_joined(cubes) { fail Problem.not_joined }
   Solid { cubes: grid.normalized(cubes) }
 }

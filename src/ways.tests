@@ -47,6 +47,15 @@ test "pieces with too few or too many cubes have no way" {
 
 expect count(solid.parse("3x3x3"), soma(), 2) == 2
 
+test "any of three bars can be the middle of a longer one" {
+  expect count_all("6x1x1", shapes("000, 100 200, 300 400 500")) == 3
+}
+
+test "a short bar can be either long arm of a corner" {
+  pieces = shapes("001 000 010 020, 100 200")
+  expect count(Solid(pieces[0] + pieces[1]), pieces, 99) == 2
+}
+
 test "a solid of more than 64 cubes is counted too" {
   // The thin slab is either in the middle or on the outside.
   slabs = [grid.block(5, 5, 2), grid.block(5, 5, 1), grid.block(5, 5, 2)]
