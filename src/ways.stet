@@ -1,41 +1,8 @@
 // Counts the ways that a set of pieces can fill a solid, by an exact-cover search.
 import ./grid { Cube }
+import ./masks { Mask }
 import ./solid { Solid }
 import ./turns
-
-// A set of the solid's cubes, with a bit for each index in `Solid.cubes`.
-data Mask { low: u64 = 0, high: u64 = 0 }
-
-Mask is Ordered
-
-fn Mask.add(edit self, index: Int) {
-  if index < 64 { @low |= u64(1) << index } else { @high |= u64(1) << (index - 64) }
-}
-
-fn Mask.has(self, index: Int) -> Bool {
-  ((if index < 64 { @low >> index } else { @high >> (index - 64) }) & 1) == 1
-}
-
-fn Mask.overlaps(self, other: Mask) -> Bool { ((@low & other.low) | (@high & other.high)) != 0 }
-
-inline fn Mask.each_index(self, visit: fn(Int)) {
-  var low = @low, high = @high
-  while low != 0 {
-    visit(low.trailing_zeros())
-    low &= low - 1
-  }
-
-  while high != 0 {
-    visit(64 + high.trailing_zeros())
-    high &= high - 1
-  }
-}
-
-fn Mask.rotated(self, symmetry: [Int]) -> Mask {
-  var image = Mask {}
-  @each_index(index => image.add(symmetry[index]))
-  image
-}
 
 // Returns every place in the solid where the piece fits, in any orientation.
 fn places(target: Solid, piece: [Cube]) -> List<Mask> {
@@ -55,7 +22,7 @@ fn places(target: Solid, piece: [Cube]) -> List<Mask> {
 // Returns none if the shifted shape sticks out of the solid.
 fn mask_of(shape: [Cube], shift: Cube, index_of: Map<Cube, Int>) -> Mask? {
   var mask = Mask {}
-  for cube in shape { mask.add(try index_of.get(cube.plus(shift))) }
+  for cube in shape { mask = mask.plus(try index_of.get(cube.plus(shift))) }
   mask
 }
 
@@ -104,7 +71,7 @@ fn Search.fill(edit self, empty: Mask, candidates: [Placement]) {
     }
 
     @chosen.push(choice)
-    @fill(Mask { low: empty.low ^ choice.mask.low, high: empty.high ^ choice.mask.high }, remaining)
+    @fill(empty.without(choice.mask), remaining)
     _ = @chosen.pop()
     if @found.size >= @enough { return }
   }
@@ -150,7 +117,7 @@ pub fn count(target: Solid, pieces: [List<Cube>], enough: Int) -> Int {
   }
 
   var whole = Mask {}
-  for index in 0..target.cubes.size { whole.add(index) }
+  for index in 0..target.cubes.size { whole = whole.plus(index) }
 
   var search = Search { symmetries, piece_count: pieces.size, enough }
   search.fill(whole, candidates)

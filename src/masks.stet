@@ -1,0 +1,92 @@
+// Sets of a solid's cubes, with a bit for each index in `Solid.cubes`.
+pub const capacity = 128
+
+pub data Mask { low: u64 = 0, high: u64 = 0 }
+
+pub Mask is Ordered
+
+pub spec fn Mask.holds(self, index: Int) -> Bool {
+  opaque
+
+  claim if result { 0 <= index < capacity and self != Mask {} }
+
+  has_bit(@low, index) or has_bit(@high, index - 64)
+}
+
+pub fn Mask.plus(self, index: Int) -> Mask {
+  require 0 <= index < capacity
+  claim every other in 0..capacity { result.holds(other) == (@holds(other) or other == index) }
+
+  if index < 64 {
+    Mask { ..self, low: @low | (u64(1) << index) }
+  } else {
+    Mask { ..self, high: @high | (u64(1) << (index - 64)) }
+  }
+}
+
+pub fn Mask.without(self, other: Mask) -> Mask {
+  claim every index in 0..capacity {
+    result.holds(index) == (@holds(index) and not other.holds(index))
+  }
+
+  Mask { low: @low & ~other.low, high: @high & ~other.high }
+}
+
+pub fn Mask.has(self, index: Int) -> Bool {
+  claim result == @holds(index)
+
+  ((if index < 64 { @low >> index } else { @high >> (index - 64) }) & 1) == 1
+}
+
+pub fn Mask.overlaps(self, other: Mask) -> Bool {
+  claim result == any index in 0..capacity { @holds(index) and other.holds(index) }
+
+  low = @low & other.low
+  high = @high & other.high
+  spec first = if low != 0 { low.trailing_zeros() } else { 64 + high.trailing_zeros() }
+  prove if (low | high) != 0 { @holds(first) and other.holds(first) }
+  (low | high) != 0
+}
+
+pub inline fn Mask.each_index(self, visit: fn(Int)) {
+  var low = @low, high = @high
+  while low != 0 {
+    invariant (low & ~@low) == 0
+
+    prove @holds(low.trailing_zeros())
+    visit(low.trailing_zeros())
+    low &= low - 1
+  }
+
+  while high != 0 {
+    invariant (high & ~@high) == 0
+
+    prove @holds(64 + high.trailing_zeros())
+    visit(64 + high.trailing_zeros())
+    high &= high - 1
+  }
+}
+
+// Moves each index i to `symmetry[i]`.
+pub fn Mask.rotated(self, symmetry: [Int]) -> Mask {
+  claim @maps_to(symmetry, result)
+
+  var image = Mask {}
+  for from, to in symmetry {
+    invariant every index in 0..capacity {
+      image.holds(index)
+        == any earlier in 0..from { @holds(earlier) and symmetry[earlier] == index }
+    }
+
+    if @has(from) { image = image.plus(to) }
+  }
+
+  image
+}
+
+pub spec fn Mask.maps_to(self, symmetry: [Int], image: Mask) -> Bool {
+  opaque
+  every index in 0..capacity {
+    image.holds(index) == any from in 0..symmetry.size { @holds(from) and symmetry[from] == index }
+  }
+}
