@@ -1,4 +1,7 @@
 // Sets of a solid's cubes, with a bit for each index in `Solid.cubes`.
+import lemmas
+import ./grid { Cube }
+
 pub const capacity = 128
 
 pub data Mask { low: u64 = 0, high: u64 = 0 }
@@ -11,6 +14,27 @@ pub spec fn Mask.holds(self, index: Int) -> Bool {
   claim if result { 0 <= index < capacity and self != Mask {} }
 
   has_bit(@low, index) or has_bit(@high, index - 64)
+}
+
+pub spec fn Mask.is_within(self, size: Int) -> Bool {
+  every index in 0..capacity {
+    if @holds(index) { index < size }
+  }
+}
+
+// The cubes that the mask stands for.
+pub spec fn Mask.cubes(self, whole: [Cube]) -> [Cube] {
+  opaque
+
+  claim every cube in result {
+    any index in 0..whole.size { @holds(index) and whole[index] == cube }
+  }
+
+  claim every index in 0..whole.size {
+    if @holds(index) { result.has(whole[index]) }
+  }
+
+  whole.filter(cube => any index in 0..whole.size { @holds(index) and whole[index] == cube })
 }
 
 pub fn Mask.plus(self, index: Int) -> Mask {
@@ -89,4 +113,34 @@ pub spec fn Mask.maps_to(self, symmetry: [Int], image: Mask) -> Bool {
   every index in 0..capacity {
     image.holds(index) == any from in 0..symmetry.size { @holds(from) and symmetry[from] == index }
   }
+}
+
+pub proof fn same_cubes_are_equal(whole: [Cube], a: Mask, b: Mask) {
+  require grid.has_no_repeats(whole), a.is_within(whole.size), b.is_within(whole.size)
+  require every cube in whole { a.cubes(whole).has(cube) == b.cubes(whole).has(cube) }
+  claim a == b
+
+  prove every index in 0..capacity { a.holds(index) == b.holds(index) } by {
+    if index < whole.size {
+      prove a.cubes(whole).has(whole[index]) == b.cubes(whole).has(whole[index])
+    }
+  }
+
+  same_indexes_are_equal(a, b)
+}
+
+proof fn same_indexes_are_equal(a: Mask, b: Mask) {
+  require every index in 0..capacity { a.holds(index) == b.holds(index) }
+  claim a == b
+
+  prove every bit in 0..64 { has_bit(a.low, bit) == has_bit(b.low, bit) } by {
+    prove a.holds(bit) == b.holds(bit)
+  }
+
+  prove every bit in 0..64 { has_bit(a.high, bit) == has_bit(b.high, bit) } by {
+    prove a.holds(bit + 64) == b.holds(bit + 64)
+  }
+
+  lemmas.same_bits_are_equal(a.low, b.low)
+  lemmas.same_bits_are_equal(a.high, b.high)
 }

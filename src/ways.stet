@@ -1,30 +1,8 @@
 // Counts the ways that a set of pieces can fill a solid, by an exact-cover search.
 import ./grid { Cube }
 import ./masks { Mask }
+import ./places
 import ./solid { Solid }
-import ./turns
-
-// Returns every place in the solid where the piece fits, in any orientation.
-fn places(target: Solid, piece: [Cube]) -> List<Mask> {
-  var index_of = Map<Cube, Int>()
-  for index, cube in target.cubes { index_of[cube] = index }
-
-  var found = List<Mask>()
-  for shape in turns.orientations(piece) {
-    for anchor in target.cubes {
-      if mask_of(shape, anchor.minus(shape[0]), index_of) is some(mask) { found.push(mask) }
-    }
-  }
-
-  found
-}
-
-// Returns none if the shifted shape sticks out of the solid.
-fn mask_of(shape: [Cube], shift: Cube, index_of: Map<Cube, Int>) -> Mask? {
-  var mask = Mask {}
-  for cube in shape { mask = mask.plus(try index_of.get(cube.plus(shift))) }
-  mask
-}
 
 // A place for one of the pieces.
 data Placement { piece: Int, mask: Mask }
@@ -109,7 +87,7 @@ pub fn count(target: Solid, pieces: [List<Cube>], enough: Int) -> Int {
   symmetries = target.symmetries()
   var candidates = List<Placement>()
   for piece, shape in pieces {
-    for mask in places(target, shape) {
+    for mask in places.of(target, shape) {
       // Any way can be rotated to put the first piece in the least of its equivalent places.
       if piece == 0 and symmetries.any(symmetry => mask.rotated(symmetry) < mask) { continue }
       candidates.push(Placement { piece, mask })

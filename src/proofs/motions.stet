@@ -279,3 +279,34 @@ proof fn shift_between_normal_shapes_is_none(motion: Motion, a: [Cube], b: [Cube
   prove motion.shift == Spot { x: 0, y: 0, z: 0 }
   same_members_sorted(a, b, (p, q) => p < q)
 }
+
+// Where one of the shape's cubes ends up.
+pub spec fn Motion.image(self, from: [Cube], to: [Cube], cube: Cube) -> Cube {
+  opaque
+
+  require @carries(from, to), from.has(cube)
+  claim to.has(result) and @moves(cube, result)
+
+  to.first_where(other => @moves(cube, other)) else cube
+}
+
+// Which of the shape's cubes ends up here.
+pub spec fn Motion.source(self, from: [Cube], to: [Cube], cube: Cube) -> Cube {
+  opaque
+
+  require @carries(from, to), to.has(cube)
+  claim from.has(result) and @moves(result, cube)
+
+  from.first_where(other => @moves(other, cube)) else cube
+}
+
+pub proof fn carries_to_one_place(motion: Motion, from: [Cube], a: [Cube], b: [Cube]) {
+  require motion.carries(from, a), motion.carries(from, b)
+  claim every cube in a { b.has(cube) } by {
+    prove motion.image(from, b, motion.source(from, a, cube)) == cube
+  }
+
+  claim every cube in b { a.has(cube) } by {
+    prove motion.image(from, a, motion.source(from, b, cube)) == cube
+  }
+}
