@@ -144,3 +144,16 @@ proof fn same_indexes_are_equal(a: Mask, b: Mask) {
   lemmas.same_bits_are_equal(a.low, b.low)
   lemmas.same_bits_are_equal(a.high, b.high)
 }
+
+// The mask of those of the solid's cubes that are in the part.
+pub spec fn of_cubes(whole: [Cube], part: [Cube]) -> Mask {
+  opaque
+
+  claim every index in 0..capacity {
+    result.holds(index) == (index < whole.size and part.has(whole[index]))
+  }
+
+  last = whole.last() else return Mask {}
+  earlier = of_cubes(whole[..whole.size - 1], part)
+  if whole.size <= capacity and part.has(last) { earlier.plus(whole.size - 1) } else { earlier }
+}

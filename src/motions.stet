@@ -43,6 +43,8 @@ pub const upright = Turn { top: :up, spin: :zero }
 
 pub spec fn shifting(shift: Spot) -> Motion { Motion { turn: upright, shift } }
 
+pub spec fn staying() -> Motion { turning(upright) }
+
 pub spec fn turning(turn: Turn) -> Motion { Motion { turn, shift: Spot { x: 0, y: 0, z: 0 } } }
 
 pub spec fn Motion.apply(self, point: Spot) -> Spot { point.turned(@turn).plus(@shift) }

@@ -1,6 +1,7 @@
 // The target solid, which the pieces have to fill.
 import ./grid { Cube }
-import ./turns
+import ./motions { Motion, spot }
+import ./turns { Turn }
 
 pub const max_cubes = 125
 
@@ -75,16 +76,54 @@ pub fn parse_plan(text: Str) -> Solid {
   Solid(cubes)
 }
 
+// Whether the motion takes each cube i to where cube `symmetry[i]` is.
+pub spec fn Solid.is_permuted_by(self, motion: Motion, symmetry: [Int]) -> Bool {
+  opaque
+  symmetry.size == @cubes.size and every from, to in symmetry {
+    0 <= to < @cubes.size and motion.moves(@cubes[from], @cubes[to])
+  }
+}
+
+pub spec fn Solid.has_symmetry(self, symmetry: [Int]) -> Bool {
+  any motion: Motion { @is_permuted_by(motion, symmetry) }
+}
+
 // Returns each rotation that leaves the solid looking the same. Entry i of a rotation is the index
 // in `cubes` at which cube i ends up.
 pub fn Solid.symmetries(self) -> List<List<Int>> {
+  claim every symmetry in result { @has_symmetry(symmetry) }
+
   var found = List<List<Int>>()
   for turn in turns.all {
-    if turn.shape(@cubes) != @cubes { continue }
-    turned = @cubes.map(cube => turn.apply(cube))
-    low = grid.low_corner(turned)
-    found.push(turned.map(cube => @cubes.find(cube.minus(low)) else panic("the shapes are equal")))
+    if turn.shape(@cubes) == @cubes { found.push(@symmetry_for(turn)) }
   }
 
   found
+}
+
+fn Solid.symmetry_for(self, turn: Turn) -> List<Int> {
+  claim @has_symmetry(result)
+
+  turned = turn.in_place(@cubes)
+  low = grid.low_corner(turned)
+  spec motion = Motion { turn, shift: spot(low).negated() }
+  moved = turned.map(cube => cube.minus(low))
+  prove motion.moves_each(@cubes, moved)
+  symmetry = moved.map(cube => @cubes.find(cube) else panic("the shapes are equal"))
+  prove @is_permuted_by(motion, symmetry)
+  symmetry
+}
+
+pub proof fn symmetry_carries_the_whole(target: Solid, motion: Motion, symmetry: [Int]) {
+  require target.is_permuted_by(motion, symmetry)
+  claim motion.carries(target.cubes, target.cubes)
+
+  unfold target.is_permuted_by(motion, symmetry)
+  pigeonhole_in_range(symmetry, index => index, 0, target.cubes.size)
+  motions.carries_in_any_order(
+    motion,
+    target.cubes,
+    symmetry.map(index => target.cubes[index]),
+    target.cubes,
+  )
 }

@@ -310,3 +310,30 @@ pub proof fn carries_to_one_place(motion: Motion, from: [Cube], a: [Cube], b: [C
     prove motion.image(from, a, motion.source(from, b, cube)) == cube
   }
 }
+
+pub proof fn stays_in_place(a: [Cube], b: [Cube]) {
+  require (every cube in a { b.has(cube) }), every cube in b { a.has(cube) }
+  claim staying().carries(a, b)
+
+  carries_in_any_order(staying(), a, a, b)
+}
+
+// The cubes of `whole` that the motion takes the part's to.
+pub spec fn Motion.image_within(self, whole: [Cube], part: [Cube]) -> [Cube] {
+  opaque
+
+  claim every cube in result { whole.has(cube) }
+
+  whole.filter(to => any from in part { @moves(from, to) })
+}
+
+pub proof fn carries_a_part(motion: Motion, whole: [Cube], part: [Cube]) {
+  require motion.carries(whole, whole), every cube in part { whole.has(cube) }
+
+  spec moved = motion.image_within(whole, part)
+  claim motion.carries(part, moved)
+
+  unfold motion.image_within(whole, part)
+  unfold motion.carries(part, moved)
+  prove every cube in part { moved.has(motion.image(whole, whole, cube)) }
+}
