@@ -4,7 +4,7 @@ import ./motions { are_congruent }
 import ./sliding { Step, collides, meets, placed_by }
 import ./solid { Solid }
 import ./turns
-import ./ways
+import ./ways { Way }
 
 part proofs/puzzle
 
@@ -23,8 +23,16 @@ pub type Puzzle { pub readonly target: Solid, pub readonly steps: List<Step> }
   claim every step in @steps { grid.holds_together(step.cubes) }
   claim every step in @steps { not grid.fills_a_box(step.cubes) }
   claim all_differ(@steps)
-  // This holds as far as the count is right, which is tested.
-  claim ways.count(@target, pieces_of(@steps), 2) == 1
+  // The answer is a way to fill the solid with its pieces, and every other is a rotation of it.
+  claim is_the_only_way(answer_of(@steps), @target.cubes)
+
+spec fn answer_of(steps: [Step]) -> Way { Way { parts: steps.map(step => step.cubes) } }
+
+spec fn is_the_only_way(answer: Way, whole: [Cube]) -> Bool {
+  answer.solves(whole, answer.parts) and every other: Way {
+    if other.solves(whole, answer.parts) { other.is_rotation_of(answer) }
+  }
+}
 
 spec fn never_collides(step: Step, placed: [Cube]) -> Bool {
   every cube in step.cubes {
@@ -83,7 +91,10 @@ pub fn Puzzle.new(target: Solid, steps: [Step]) -> Puzzle {
   }
 
   // This comes last because it's by far the slowest. The steps themselves are one way.
-  match ways.count(target, pieces_of(steps), 2) {
+  proof the_steps_are_a_way(steps, target.cubes)
+  pieces = pieces_of(steps)
+  prove pieces == answer_of(steps).parts
+  match ways.count(target, pieces, 2) {
     0 => panic("the count missed the way that the pieces were cut")
     1 => Puzzle { target, steps }
     else => fail Flaw.several_ways
