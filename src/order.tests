@@ -52,3 +52,38 @@ test "an order is found whenever there is one" (owners: [Owner; 12]) {
     }
   }
 }
+
+// Counts the pieces that could tip, and then the moves that are hard to see.
+fn model_faults(steps: [Step]) -> (Int, Int) {
+  var tips = 0
+  for index, step in steps {
+    if not sliding.balances(step.cubes, sliding.placed_by(steps[..index])) { tips += 1 }
+  }
+
+  (tips, steps.count(step => step.from is :left | :back))
+}
+
+// Tries every way to go on from these steps.
+fn model_fewest_faults(pieces: [List<Cube>], steps: [Step]) -> (Int, Int)? {
+  if pieces.is_empty() { return model_faults(steps) }
+  var outcomes = List<(Int, Int)>()
+  for cubes in pieces {
+    for from in Direction.all {
+      if not sliding.can_place(cubes, from, sliding.placed_by(steps)) { continue }
+      others = pieces.filter(other => other != cubes)
+      outcomes.push(model_fewest_faults(others, steps + [Step { cubes, from }]) else continue)
+    }
+  }
+
+  outcomes.min()
+}
+
+test "the order has the fewest pieces that could tip, and then the fewest hidden moves" (
+  owners: [Owner; 12],
+) {
+  set_time_limit(120s)
+  var parts = List.filled(4, List<Cube>())
+  for index, cube in grid.block(3, 2, 2) { parts[owners[index]].push(cube) }
+  pieces = parts.filter(part => not part.is_empty())
+  expect find(pieces).map(steps => model_faults(steps)) == model_fewest_faults(pieces, [])
+}

@@ -133,3 +133,46 @@ test "the count matches a plain model's" (seed: u32, piece_count: PieceCount, ha
   model_fill(cubes, pieces.map(piece => model_rotations([piece])), [], edit found)
   expect count(Solid(cubes), pieces, 100_000) == found.size
 }
+
+// A large cut seldom has a second way, so this makes a pocket of small pieces that often has one.
+fn cut_with_pocket(cubes: [Cube], corner: Cube, edit rng: random.Rng) -> Division {
+  pocket = grid.block(2, 2, 3).map(cube => cube.plus(corner))
+  rest = cubes.filter(cube => not pocket.has(cube))
+  random_division(rest, rng.between(1, 3), edit rng) + random_division(pocket, 3, edit rng)
+}
+
+// Returns the number of ways, after checking that the model agrees whichever piece comes first.
+fn checked_count(cubes: [Cube], pieces: Division, edit rng: random.Rng) -> Int {
+  // The model is only quick enough if it starts with the largest piece.
+  poses = pieces.sorted_by(piece => -piece.size).map(piece => model_rotations([piece]))
+  var found = Set<Division>(), shuffled = copy pieces
+  model_fill(cubes, poses, [], edit found)
+
+  rng.shuffle(edit shuffled)
+  expect count(Solid(cubes), shuffled, 100_000) == found.size
+  expect count(Solid(cubes), shuffled, 2) == min(found.size, 2)
+  found.size
+}
+
+test "the count matches the model's on solids of 64 to 125 cubes" (seed: u32) {
+  set_time_limit(120s)
+  var rng = random.new(seed)
+  (width, depth, height) = (rng.between(4, 5), rng.between(4, 5), rng.between(4, 5))
+  cubes = grid.block(width, depth, height)
+  corner = Cube { x: rng.below(width - 1), y: rng.below(depth - 1), z: rng.below(height - 2) }
+  pieces = cut_with_pocket(cubes, corner, edit rng)
+  expect checked_count(cubes, pieces, edit rng) >= 1
+}
+
+test "a second way is found in either word of a mask, or across both" {
+  cubes = grid.block(5, 5, 5)
+  var rng = random.new(1)
+  pieces = cut_with_pocket(cubes, Cube { x: each(0..=3), y: 2, z: 2 }, edit rng)
+  expect checked_count(cubes, pieces, edit rng) >= 2
+}
+
+test "Soma's pieces fill a hollow in the far corner of a large cube in all 11,520 positions" {
+  // The shell can be turned in three ways about the cube's diagonal.
+  shell = grid.block(5, 5, 5).filter(cube => min(cube.x, min(cube.y, cube.z)) < 2)
+  expect count_all("5x5x5", soma() + [shell]) == 11_520 / 3
+}
