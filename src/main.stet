@@ -1,6 +1,7 @@
 // Reads the command line, designs a puzzle, and prints or saves its drawings.
 import cli
 import io
+import shlex
 import system
 import ./cutter
 import ./designer { Design, PieceCount, Rejected }
@@ -62,7 +63,7 @@ fn describe(rejected: Rejected) -> Text {
 // Returns the solid, and the arguments that name it.
 fn read_target(options: Options) -> (Solid, Text) {
   if options.plan is some(plan) {
-    return (solid.parse_plan(io.read_text(plan.path())), "--plan {plan}")
+    return (solid.parse_plan(io.read_text(plan.path())), "--plan {shlex.quote(plan.text())}")
   }
 
   name = options.solid else "3x3x3"

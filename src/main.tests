@@ -1,5 +1,5 @@
 // These tests run the real main on a simulated machine.
-import server/scenarios { CommandResult, read_file, run_command, write_file }
+import server/scenarios { CommandResult, check_all_or_nothing, read_file, run_command, write_file }
 
 fn with_tool(scene: fn()) {
   scenarios.run(main, autostart: false, files: [("old.svg", "old")], scene)
@@ -31,6 +31,14 @@ test "the command that it reports makes the same puzzle again" with scenarios {
   })
 }
 
+test "the command that it reports quotes a plan's name for the shell" with scenarios {
+  with_tool(() => {
+    write_file("my plan", "###\n###\n###\n\n###\n###\n...\n")
+    recipe = "--plan 'my plan' --pieces 3 --seed 1"
+    expect run_command(recipe).stderr == "cubecut {recipe}: cut 1 fits in just one way\n"
+  })
+}
+
 test "a request that makes no sense exits with 2" with scenarios {
   with_tool(() => {
     expect run_command("6x6x6") == failure(2, "the solid has more than 125 cubes")
@@ -59,6 +67,12 @@ test "a file that can't be saved exits with 3" with scenarios {
   with_tool(() => {
     expect run_command("-o no/such.svg") == failure(3, "\"no/such.svg\": no such file or folder")
   })
+}
+
+test "a kill, a power loss or a failing disk leaves the old sheet or the whole new one"
+    with scenarios {
+  set_time_limit(120s)
+  with_tool(() => check_all_or_nothing("2x2x2 -s 1 -o old.svg"))
 }
 
 test "it cuts each named solid" with scenarios {
