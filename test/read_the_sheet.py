@@ -3,11 +3,14 @@
 
 It takes every cube from where it's drawn on the page, and shares no code with the program.
 """
+import collections
 import itertools
 import math
 import os
+import re
 import subprocess
 import xml.etree.ElementTree as ElementTree
+from fractions import Fraction
 
 # Where each instruction says that the piece starts.
 SIDES = {
@@ -15,6 +18,9 @@ SIDES = {
     "from the front": (0, -1, 0), "from behind": (0, 1, 0),
     "from the left": (-1, 0, 0), "from the right": (1, 0, 0),
 }
+
+# How often each kind of step has been checked, so that none goes untried.
+SEEN = collections.Counter()
 
 
 def rotations():
@@ -56,16 +62,56 @@ def with_class(element, name):
     return [each for each in element.iter() if each.get("class") == name]
 
 
+def spot_of(use):
+    return int(use.get("x")), int(use.get("y"))
+
+
 def spots(picture, color=None):
-    return {
-        (int(use.get("x")), int(use.get("y")))
-        for use in picture.findall("{*}use")
-        if color in (None, use.get("fill"))
-    }
+    return {spot_of(use) for use in picture.findall("{*}use") if color in (None, use.get("fill"))}
 
 
 def cubes_in(picture, color=None):
     return frozenset(CUBE_AT[spot] for spot in spots(picture, color))
+
+
+def numbers(text):
+    return [float(number) for number in re.findall(r"-?\d+(?:\.\d+)?", text)]
+
+
+def polygon_points(polygon):
+    return [tuple(numbers(pair)) for pair in polygon.get("points").split()]
+
+
+def path_points(path):
+    points = []
+    for command, text in re.findall(r"([A-Za-z])([^A-Za-z]+)", path.get("d")):
+        values = numbers(text)
+        if command == "H":
+            values = values[0], points[-1][1]
+        elif command == "V":
+            values = points[-1][0], values[0]
+        else:
+            assert command in "ML"
+        points.append(tuple(values))
+    return points
+
+
+def transformed(points, element):
+    """Returns where the element's own points are in its parent."""
+    for name, text in reversed(re.findall(r"(\w+)\((.*?)\)", element.get("transform", ""))):
+        values = numbers(text)
+        if name == "translate":
+            points = [(x + values[0], y + values[1]) for x, y in points]
+        elif name == "scale":
+            [scale] = values
+            assert scale > 0
+            points = [(x * scale, y * scale) for x, y in points]
+        else:
+            assert name == "rotate"
+            [angle] = map(math.radians, values)
+            cos, sin = math.cos(angle), math.sin(angle)
+            points = [(x * cos - y * sin, x * sin + y * cos) for x, y in points]
+    return points
 
 
 def read_part(card):
@@ -85,16 +131,82 @@ def read_part(card):
     for _ in cubes:
         joined |= {a for a in cubes for b in joined if math.dist(a, b) == 1}
     assert joined == cubes, "a piece can't be glued"
+    assert len(cubes) < math.prod(max(axis) + 1 for axis in zip(*cubes)), "a piece is a plain block"
+    assert card.findall("{*}text")[1].text == f"{len(cubes)} cubes"
     return with_class(card, "badge")[0].text, (color, cubes)
 
 
-def follow_steps(sheet, parts):
-    """Slides each piece in as the sheet says, and returns what that builds."""
-    built, unused = frozenset(), dict(parts)
-    for card in with_class(sheet, "step"):
+def check_arrow(picture, piece, side, distance):
+    """The arrow runs along a leading cube's path, from just ahead of it to where it stops."""
+    [arrow] = with_class(picture, "arrow")
+    outline = transformed(path_points(arrow), arrow)
+    tip, barb, neck, tail, other_tail, other_neck, other_barb = outline
+    assert math.dist(barb, other_barb) > math.dist(neck, other_neck) > 0, "an arrow has no head"
+    assert math.dist(tip, barb) < math.dist(tail, barb), "an arrow's head is at its tail"
+    start = [(a + b) / 2 for a, b in zip(tail, other_tail)]
+
+    def on_path(cube, back):
+        return project(*(c + 0.5 + s * back for c, s in zip(cube, side)))
+
+    leaders = piece.difference(*(shifted(piece, side, back) for back in range(1, len(piece))))
+    assert any(
+        math.dist(tip, on_path(cube, -0.5)) < 1 and math.dist(start, on_path(cube, distance - 1)) < 3
+        for cube in leaders
+    ), "an arrow doesn't follow its piece"
+
+
+def convex_hull(points):
+    """Returns the edges of the hull, counterclockwise."""
+    edges = []
+    for run in sorted(points), sorted(points, reverse=True):
+        chain = []
+        for point in run:
+            while len(chain) > 1 and not is_left_of(chain[-2], chain[-1], point):
+                chain.pop()
+            chain.append(point)
+        edges += zip(chain, chain[1:])
+    return edges
+
+
+def is_left_of(a, b, point):
+    return (b[0] - a[0]) * (point[1] - a[1]) > (b[1] - a[1]) * (point[0] - a[0])
+
+
+def may_tip(piece, built):
+    feet = [(x, y) for x, y, z in piece if z == 0 or (x, y, z - 1) in built]
+    corners = {(x + right, y + back) for x, y in feet for right in (0, 1) for back in (0, 1)}
+    center = [Fraction(sum(axis), len(piece)) + Fraction(1, 2) for axis in zip(*piece)]
+    return not all(is_left_of(a, b, center) for a, b in convex_hull(corners))
+
+
+def check_footprint(picture, target):
+    drawn = {frozenset(polygon_points(square)) for square in picture.findall("{*}g/{*}polygon")}
+    assert drawn == {
+        frozenset(project(x + right, y + back, 0) for right in (0, 1) for back in (0, 1))
+        for x, y, z in target
+        if z == 0
+    }, "the squares on the table aren't the solid's base"
+
+
+def check_finished(sheet, color_of):
+    """The last card shows each cube in its own piece's color, from the front and from behind."""
+    [card] = with_class(sheet, "finished")
+    assert [hint.text for hint in with_class(card, "hint")] == ["from the front", "from behind"]
+    front, back = with_class(card, "picture")
+    for picture, sign in (front, 1), (back, -1):
+        drawn = [(spot_of(use), use.get("fill")) for use in picture.findall("{*}use")]
+        wanted = [(project(sign * x, sign * y, z), color) for (x, y, z), color in color_of.items()]
+        assert sorted(drawn) == sorted(wanted), "the Finished card shows some other assembly"
+
+
+def follow_steps(sheet, parts, target):
+    """Slides each piece in as the sheet says, and returns the color of each cube that's placed."""
+    built, unused, color_of = frozenset(), dict(parts), {}
+    for number, card in enumerate(with_class(sheet, "step"), 1):
+        assert with_class(card, "heading")[0].text == str(number)
         color, shape = unused.pop(with_class(card, "badge")[0].text)
         words = card.findall("{*}text")[-1].text
-        [side] = [side for phrase, side in SIDES.items() if phrase in words]
+        [(phrase, side)] = [entry for entry in SIDES.items() if entry[0] in words]
         moving, seated = with_class(card, "picture")
         piece = cubes_in(seated, color)
         assert normal(piece) in orientations(shape), "a step shows some other shape"
@@ -102,12 +214,23 @@ def follow_steps(sheet, parts):
 
         path = [shifted(piece, side, distance) for distance in range(40)]
         assert not any(stop & built for stop in path), "a piece passes through another"
-        assert spots(moving, color) in [{project(*cube) for cube in stop} for stop in path[1:]]
+        distance = [{project(*cube) for cube in stop} for stop in path].index(spots(moving, color))
+        assert distance > 0
+        assert spots(moving) == {project(*cube) for cube in built | path[distance]}
         assert any(z == 0 or (x, y, z - 1) in built for x, y, z in piece), "a piece is in the air"
+        assert not built or any(math.dist(a, b) == 1 for a in piece for b in built), "no contact"
+
+        check_arrow(moving, piece, side, distance)
+        check_footprint(moving, target)
+        check_footprint(seated, target)
+        is_warned = "Steady it" in words
+        assert is_warned == may_tip(piece, built), "a warning is wrong or missing"
+        SEEN.update([phrase, "warned" if is_warned else "steady"])
         built |= piece
+        color_of.update(dict.fromkeys(piece, color))
 
     assert not unused
-    return built
+    return color_of
 
 
 def count_ways(target, shapes):
@@ -146,7 +269,11 @@ def check(arguments, cube_count, recount=True):
     parts = dict(map(read_part, with_class(sheet, "part")))
     shapes = [shape for _, shape in parts.values()]
     assert len(target) == cube_count == sum(map(len, shapes))
-    assert follow_steps(sheet, parts) == target
+    assert list(parts) == list("ABCDEFGHIJKL"[:len(shapes)]) and shapes == sorted(shapes, key=len)
+    assert not any(a in orientations(b) for a, b in itertools.combinations(shapes, 2)), "twins"
+    color_of = follow_steps(sheet, parts, target)
+    assert set(color_of) == target
+    check_finished(sheet, color_of)
     if recount:
         assert count_ways(target, shapes) == 1
 
@@ -162,8 +289,14 @@ for seed in range(5):
     ]:
         check(f"{solid} -s {seed}", cube_count)
 
+# A move from behind is rare.
+check("arch -s 5", 32)
+
 # This one has more than 64 cubes, which is more than one word of the program's bit masks.
 check("5x5x3 -p 5 -s 1", 75)
 
 # The largest puzzle is too much for this script's plain search, but it can follow the steps.
 check("5x5x5 -p 12 -s 1", 125, recount=False)
+
+print(dict(SEEN))
+assert set(SEEN) == {*SIDES, "warned", "steady"}
