@@ -4,6 +4,7 @@
 It takes every cube from where it's drawn on the page, and shares no code with the program.
 """
 import collections
+import functools
 import itertools
 import math
 import os
@@ -55,7 +56,17 @@ def project(x, y, z):
     return 26 * x + 15 * y, 8 * x - 13 * y - 26 * z
 
 
-CUBE_AT = {project(*cube): cube for cube in itertools.product(range(12), repeat=3)}
+@functools.lru_cache(maxsize=None)
+def cube_at(spot):
+    """Undoes the projection. Two cubes that are drawn at one spot are at least 338 apart in y."""
+    found = []
+    for y in range(-168, 169):
+        x = (spot[0] - 15 * y) // 26
+        z = (8 * x - 13 * y - spot[1]) // 26
+        if project(x, y, z) == spot:
+            found.append((x, y, z))
+    [cube] = found
+    return cube
 
 
 def with_class(element, name):
@@ -71,7 +82,7 @@ def spots(picture, color=None):
 
 
 def cubes_in(picture, color=None):
-    return frozenset(CUBE_AT[spot] for spot in spots(picture, color))
+    return frozenset(map(cube_at, spots(picture, color)))
 
 
 def numbers(text):
@@ -212,7 +223,7 @@ def follow_steps(sheet, parts, target):
         assert normal(piece) in orientations(shape), "a step shows some other shape"
         assert cubes_in(seated) == built | piece
 
-        path = [shifted(piece, side, distance) for distance in range(40)]
+        path = [shifted(piece, side, distance) for distance in range(125)]
         assert not any(stop & built for stop in path), "a piece passes through another"
         distance = [{project(*cube) for cube in stop} for stop in path].index(spots(moving, color))
         assert distance > 0
@@ -231,6 +242,77 @@ def follow_steps(sheet, parts, target):
 
     assert not unused
     return color_of
+
+
+def cube_corners(sheet):
+    """Returns the corners of the one cube that's defined, which shows its top, front and right."""
+    faces = {frozenset(polygon_points(face)) for face in sheet.find(".//*[@id='cube']")}
+    corners = list(itertools.product((0, 1), repeat=3))
+    assert faces == {
+        frozenset(project(*corner) for corner in corners if corner[axis] == value)
+        for axis, value in [(2, 1), (1, 0), (0, 1)]
+    }
+    return set().union(*faces)
+
+
+def marks(element, cube):
+    """Returns points that bound what the element draws in its parent. Text only has its anchor."""
+    kind = element.tag.partition("}")[2]
+    x, y = (float(element.get(name, 0)) for name in "xy")
+    if kind == "g":
+        points = [point for child in element for point in marks(child, cube)]
+    elif kind == "use":
+        points = [(x + right, y + down) for right, down in cube]
+    elif kind == "rect":
+        points = [(x, y), (x + float(element.get("width")), y + float(element.get("height")))]
+    elif kind == "circle":
+        x, y, radius = (float(element.get(name)) for name in ("cx", "cy", "r"))
+        points = [(x - radius, y - radius), (x + radius, y + radius)]
+    elif kind == "text":
+        points = [(x, y)]
+    else:
+        points = {"polygon": polygon_points, "path": path_points}[kind](element)
+    return transformed(points, element)
+
+
+def box(points):
+    return [(min(axis), max(axis)) for axis in zip(*points)]
+
+
+def check_packed(boxes, frame, what):
+    for inner in boxes:
+        assert all(low <= a and b <= high for (a, b), (low, high) in zip(inner, frame)), (
+            f"{what} at {inner} isn't inside {frame}"
+        )
+    for first, second in itertools.combinations(boxes, 2):
+        assert any(b <= c or d <= a for (a, b), (c, d) in zip(first, second)), (
+            f"{what} at {first} runs into one at {second}"
+        )
+
+
+def check_layout(sheet):
+    """Each drawing stays in its card and each card on the page, and none runs into another."""
+    cube, on_page = cube_corners(sheet), []
+    for section in sheet.findall("{*}g"):
+        for item in section:
+            on_page.append(box(transformed(marks(item, cube), section)))
+            if with_class(item, "card"):
+                frame, contents = item
+                drawings = [
+                    box(transformed(marks(each, cube), contents))
+                    for each in contents
+                    if each.get("class") != "badge"  # A letter is meant to be on top of its circle.
+                ]
+                check_packed(drawings, box(marks(frame, cube)), "a drawing")
+    left, top, width, height = numbers(sheet.get("viewBox"))
+    check_packed(on_page, [(left, left + width), (top, top + height)], "a card or heading")
+
+
+def check_painting_order(picture):
+    """No cube is painted over one that's in front of it."""
+    cubes = [cube_at(spot_of(use)) for use in picture.findall("{*}use")]
+    for (x, y, z), (later_x, later_y, later_z) in itertools.combinations(cubes, 2):
+        assert not (x >= later_x and y <= later_y and z >= later_z), "a hidden cube shows"
 
 
 def count_ways(target, shapes):
@@ -274,6 +356,9 @@ def check(arguments, cube_count, recount=True):
     color_of = follow_steps(sheet, parts, target)
     assert set(color_of) == target
     check_finished(sheet, color_of)
+    check_layout(sheet)
+    for picture in with_class(sheet, "picture"):
+        check_painting_order(picture)
     if recount:
         assert count_ways(target, shapes) == 1
 
@@ -297,6 +382,11 @@ check("5x5x3 -p 5 -s 1", 75)
 
 # The largest puzzle is too much for this script's plain search, but it can follow the steps.
 check("5x5x5 -p 12 -s 1", 125, recount=False)
+
+# The longest, flattest and tallest solids are the hardest to fit in their cards.
+for sides in (62, 2, 1), (31, 2, 2), (11, 11, 1):
+    for size in sorted(set(itertools.permutations(sides))):
+        check(f"{'x'.join(map(str, size))} -p 2 -s 1", math.prod(size))
 
 print(dict(SEEN))
 assert set(SEEN) == {*SIDES, "warned", "steady"}
