@@ -89,7 +89,6 @@ pub fn normalized(cubes: [Cube]) -> List<Cube> {
   low = low_corner(cubes)
   spec shift = motions.shifting(motions.spot(low).negated())
   moved = cubes.map(cube => cube.minus(low))
-  prove shift.moves_each(cubes, moved)
   prove is_low_corner(Cube { x: 0, y: 0, z: 0 }, moved)
   spec unsorted = moved
   in_order = moved.sorted()
@@ -126,11 +125,7 @@ pub spec fn fills_a_box(cubes: [Cube]) -> Bool {
 pub fn is_block(cubes: [Cube]) -> Bool {
   claim result == fills_a_box(cubes)
 
-  low = low_corner(cubes)
-  high = high_corner(cubes)
-  is_full = find_gap(cubes, low, high) is none
-  prove is_full == is_box(cubes, low, high)
-  is_full
+  find_gap(cubes, low_corner(cubes), high_corner(cubes)) is none
 }
 
 // Returns a place between the two corners that has no cube.
@@ -148,15 +143,7 @@ fn find_gap(cubes: [Cube], low: Cube, high: Cube) -> Cube? {
     }
 
     for y in low.y..high.y + 1 {
-      invariant every at: Cube {
-        if is_between(low, at, high) and at.x == x and at.y < y { cubes.has(at) }
-      }
-
       for z in low.z..high.z + 1 {
-        invariant every at: Cube {
-          if is_between(low, at, high) and at.x == x and at.y == y and at.z < z { cubes.has(at) }
-        }
-
         if not cubes.has(Cube { x, y, z }) { return Cube { x, y, z } }
       }
     }

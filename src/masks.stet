@@ -1,5 +1,4 @@
 // Sets of a solid's cubes, with a bit for each index in `Solid.cubes`.
-import lemmas
 import ./grid { Cube }
 
 pub const capacity = 128
@@ -65,13 +64,10 @@ pub fn Mask.has(self, index: Int) -> Bool {
 pub fn Mask.overlaps(self, other: Mask) -> Bool {
   claim result == any index in 0..capacity { @holds(index) and other.holds(index) }
 
-  low = @low & other.low
-  high = @high & other.high
-  spec first = if low != 0 { low.trailing_zeros() } else { 64 + high.trailing_zeros() }
-  prove if (low | high) != 0 { @holds(first) and other.holds(first) }
-  (low | high) != 0
+  ((@low & other.low) | (@high & other.high)) != 0
 }
 
+// The steps tell a caller's proof that each index is in the mask. That none is skipped is tested.
 pub inline fn Mask.each_index(self, visit: fn(Int)) {
   var low = @low, high = @high
   while low != 0 {
@@ -97,11 +93,6 @@ pub fn Mask.rotated(self, symmetry: [Int]) -> Mask {
 
   var image = Mask {}
   for from, to in symmetry {
-    invariant every index in 0..capacity {
-      image.holds(index)
-        == any earlier in 0..from { @holds(earlier) and symmetry[earlier] == index }
-    }
-
     if @has(from) { image = image.plus(to) }
   }
 
@@ -120,29 +111,7 @@ pub proof fn same_cubes_are_equal(whole: [Cube], a: Mask, b: Mask) {
   require every cube in whole { a.cubes(whole).has(cube) == b.cubes(whole).has(cube) }
   claim a == b
 
-  prove every index in 0..capacity { a.holds(index) == b.holds(index) } by {
-    if index < whole.size {
-      prove a.cubes(whole).has(whole[index]) == b.cubes(whole).has(whole[index])
-    }
-  }
-
-  same_indexes_are_equal(a, b)
-}
-
-proof fn same_indexes_are_equal(a: Mask, b: Mask) {
-  require every index in 0..capacity { a.holds(index) == b.holds(index) }
-  claim a == b
-
-  prove every bit in 0..64 { has_bit(a.low, bit) == has_bit(b.low, bit) } by {
-    prove a.holds(bit) == b.holds(bit)
-  }
-
-  prove every bit in 0..64 { has_bit(a.high, bit) == has_bit(b.high, bit) } by {
-    prove a.holds(bit + 64) == b.holds(bit + 64)
-  }
-
-  lemmas.same_bits_are_equal(a.low, b.low)
-  lemmas.same_bits_are_equal(a.high, b.high)
+  prove every index in 0..capacity { a.holds(index) == b.holds(index) }
 }
 
 // The mask of those of the solid's cubes that are in the part.

@@ -103,7 +103,6 @@ pub proof fn never_mirrors(motion: Motion, a: Spot, b: Spot, c: Spot, d: Spot) {
 pub proof fn never_bends(motion: Motion, a: Spot, b: Spot) {
   claim motion.apply(a).minus(motion.apply(b)).squared_length() == a.minus(b).squared_length()
 
-  turns_differences(motion, a, b)
   keeps_length(motion.turn, a.minus(b))
 }
 
@@ -112,7 +111,7 @@ pub proof fn no_rotation_is_missing(x: Spot, y: Spot, z: Spot) {
   require x.is_unit_step(), y.is_unit_step(), z.is_unit_step(), volume(x, y, z) == 1
   claim any turn: Turn { takes_axes_to(turn, x, y, z) }
 
-  prove takes_axes_to(turn_for(x, y, z), x, y, z) by { cases x.x, x.y, x.z, y.x, y.y, y.z }
+  prove takes_axes_to(turn_for(x, y, z), x, y, z)
 }
 
 spec fn Spot.is_unit_step(self) -> Bool { @x.abs() + @y.abs() + @z.abs() == 1 }

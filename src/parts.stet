@@ -49,8 +49,6 @@ pub fn of(design: Puzzle) -> List<Part> {
 
   var parts = List<Part>()
   for rank, (_, pose, step) in poses.sorted() {
-    invariant every part in parts { is_pose_of(design, part.step, part.pose) }
-
     parts.push(Part { label: Label.all[rank], pose, step })
   }
 

@@ -77,9 +77,7 @@ fn Lookup.shifts(self, shape: [Cube]) -> List<Mask> {
     }
 
     shift = anchor.minus(shape[0])
-    prove shifting(spot(shift)) == shift_between(shape[0], anchor)
     if @mask_of(shape, shift) is some(mask) {
-      prove is_shift_of(@cubes, shape, mask)
       prove every other: Mask {
         if lands_on(@cubes, shape, shifting(spot(shift)), other) { other == mask }
       } by {
@@ -123,10 +121,8 @@ fn Lookup.mask_of(self, shape: [Cube], shift: Cube) -> Mask? {
 
     moved = cube.plus(shift)
     prove motion.moves(cube, moved)
-    proof if not @index_of.has(moved) { sticks_out(@cubes, shape, motion, cube, moved) }
     mask = mask.plus(try @index_of.get(moved))
   }
 
-  proof unfold motion.carries(shape, mask.cubes(@cubes))
   mask
 }

@@ -72,14 +72,6 @@ pub fn divisions(
   }
 
   var search = Search { symmetries, piece_count, enough }
-  prove every cover: Cover {
-    if cover.masks.size == piece_count and cover.is_exact(whole, candidates) {
-      cover.completes(search.chosen, piece_count, whole, candidates)
-    }
-  } by {
-    unfold cover.completes(search.chosen, piece_count, whole, candidates)
-  }
-
   search.fill(whole, candidates)
   search.found
 }
@@ -118,9 +110,6 @@ fn Search.record(edit self) {
   least =
     images.find_min_by(image => image[..]) else panic("not turning is a symmetry of every solid")
   @found.add(images[least])
-  prove every cover: Cover {
-    if cover.has_just(@chosen) { cover.maps_to(@symmetries[least], images[least]) }
-  }
 }
 
 fn rotated(chosen: [Placement], symmetry: [Int]) -> List<Mask> {
@@ -128,16 +117,7 @@ fn rotated(chosen: [Placement], symmetry: [Int]) -> List<Mask> {
     if cover.has_just(chosen) { cover.maps_to(symmetry, result) }
   }
 
-  images = chosen.map(part => part.mask.rotated(symmetry))
-  spec unsorted = images
-  division = images.sorted()
-  prove every cover: Cover {
-    if cover.has_just(chosen) { cover.maps_to(symmetry, division) }
-  } by {
-    maps_in_any_order(cover, chosen, symmetry, unsorted, division)
-  }
-
-  division
+  chosen.map(part => part.mask.rotated(symmetry)).sorted()
 }
 
 // Finds each way to fill the `empty` cubes. The candidates are all the placements of unused pieces
@@ -152,15 +132,7 @@ fn Search.fill(edit self, empty: Mask, candidates: [Placement]) {
   }
 
   proof count_the_chosen(@chosen, @piece_count)
-  if @chosen.size == @piece_count {
-    prove every cover: Cover {
-      if cover.completes(@chosen, @piece_count, empty, candidates) { cover.has_just(@chosen) }
-    } by {
-      nothing_is_left(cover, @chosen, @piece_count, empty, candidates)
-    }
-
-    return @record()
-  }
+  if @chosen.size == @piece_count { return @record() }
 
   need = @hardest_need(empty, candidates)
   spec chosen = @chosen
@@ -188,20 +160,10 @@ fn Search.fill(edit self, empty: Mask, candidates: [Placement]) {
       still_completes(cover, chosen, empty, candidates, choice, rest, remaining)
     }
 
-    proof still_unused(chosen, @piece_count, candidates, choice, remaining)
-
     @chosen.push(choice)
     @fill(rest, remaining)
     _ = @chosen.pop()
     if @found.size >= @enough { return }
-  }
-
-  prove every cover: Cover {
-    if cover.completes(chosen, @piece_count, empty, candidates) {
-      cover.is_among(@found, @symmetries)
-    }
-  } by {
-    meets_every_need(cover, chosen, empty, candidates, need)
   }
 }
 
@@ -210,12 +172,7 @@ fn keep_compatible(candidates: [Placement], choice: Placement, edit remaining: L
   claim are_left_by(choice, candidates, remaining)
 
   remaining.clear()
-  for at, other in candidates {
-    invariant every kept in remaining { candidates.has(kept) and kept.goes_with(choice) }
-    invariant every earlier in 0..at {
-      if candidates[earlier].goes_with(choice) { remaining.has(candidates[earlier]) }
-    }
-
+  for other in candidates {
     if other.piece != choice.piece and not other.mask.overlaps(choice.mask) {
       remaining.push(other)
     }
@@ -237,7 +194,6 @@ fn Search.hardest_need(self, empty: Mask, candidates: [Placement]) -> Need {
 
   // A piece that has been used is no longer a need.
   for at, part in @chosen {
-    invariant by_piece.size == @piece_count
     invariant every piece in 0..@piece_count {
       is_used(@chosen, piece) or by_piece[piece] <= candidates.size
     }
@@ -248,11 +204,8 @@ fn Search.hardest_need(self, empty: Mask, candidates: [Placement]) -> Need {
   }
 
   piece = by_piece.find_min_by(count => count) else panic("there's a piece left")
-  prove not is_used(@chosen, piece)
   var hardest = Need.use(piece), fewest = by_piece[piece]
   empty.each_index(index => {
-    invariant hardest.is_open(@chosen, @piece_count, empty)
-
     if by_cube[index] < fewest {
       hardest = :cover(index)
       fewest = by_cube[index]

@@ -118,12 +118,5 @@ pub proof fn symmetry_carries_the_whole(target: Solid, motion: Motion, symmetry:
   require target.is_permuted_by(motion, symmetry)
   claim motion.carries(target.cubes, target.cubes)
 
-  unfold target.is_permuted_by(motion, symmetry)
   pigeonhole_in_range(symmetry, index => index, 0, target.cubes.size)
-  motions.carries_in_any_order(
-    motion,
-    target.cubes,
-    symmetry.map(index => target.cubes[index]),
-    target.cubes,
-  )
 }

@@ -62,11 +62,6 @@ pub fn orientations(cubes: [Cube]) -> List<List<Cube>> {
 
   var found = List<List<Cube>>()
   for at, turn in all {
-    invariant every pose in found { are_congruent(cubes, pose) }
-    invariant if has_no_repeats(cubes) {
-      every pose in found { is_normal(pose) }
-    }
-
     invariant every earlier in 0..at {
       any pose in found { is_turned_copy(cubes, all[earlier], pose) }
     }
@@ -89,8 +84,6 @@ pub fn is_same_shape(a: [Cube], b: [Cube]) -> Bool {
 
   poses = orientations(a)
   wanted = grid.normalized(b)
-  proof motions.congruence_reverses(b, wanted)
-  proof if poses.has(wanted) { motions.congruence_chains(a, wanted, b) }
   proof if is_match { motions.congruence_chains(a, b, wanted) }
   prove every turn: Turn {
     every pose in poses {

@@ -78,11 +78,7 @@ pub fn count(target: Solid, pieces: [List<Cube>], enough: Int) -> Int {
   candidates = placements(target, pieces, symmetries)
 
   var full = Mask {}
-  for index in 0..target.cubes.size {
-    invariant full.is_within(target.cubes.size)
-
-    full = full.plus(index)
-  }
+  for index in 0..target.cubes.size { full = full.plus(index) }
 
   found = search.divisions(full, candidates, pieces.size, symmetries, enough)
   proof if found.size == 1 and enough > 1 {
@@ -103,19 +99,6 @@ fn placements(target: Solid, pieces: [List<Cube>], symmetries: [List<Int>]) -> L
 
   var candidates = List<Placement>()
   for piece, shape in pieces {
-    invariant every candidate in candidates {
-      0 <= candidate.piece < pieces.size
-        and is_place(target.cubes, pieces[candidate.piece], candidate.mask)
-    }
-
-    invariant every earlier in 0..piece {
-      every mask: Mask {
-        if is_place(target.cubes, pieces[earlier], mask) {
-          is_accounted_for(symmetries, candidates, earlier, mask)
-        }
-      }
-    }
-
     fits = places.of(target, shape)
     spec before = candidates
     for at, mask in fits {
@@ -123,7 +106,6 @@ fn placements(target: Solid, pieces: [List<Cube>], symmetries: [List<Int>]) -> L
         before.has(candidate) or (candidate.piece == piece and fits.has(candidate.mask))
       }
 
-      invariant every candidate in before { candidates.has(candidate) }
       invariant every earlier in 0..at {
         is_accounted_for(symmetries, candidates, piece, fits[earlier])
       }

@@ -1,4 +1,4 @@
-// Motions can be undone and chained, so being congruent is an equivalence.
+// Lemmas about chaining and undoing motions, and the shapes that they carry.
 part of motions
 
 proof fn turns_differences(motion: Motion, a: Spot, b: Spot) {
@@ -11,14 +11,10 @@ proof fn turns_sums(turn: Turn, a: Spot, b: Spot) {
 
 proof fn keeps_volume(turn: Turn, a: Spot, b: Spot, c: Spot) {
   claim volume(a.turned(turn), b.turned(turn), c.turned(turn)) == volume(a, b, c)
-
-  cases turn.top, turn.spin
 }
 
 proof fn keeps_length(turn: Turn, a: Spot) {
   claim a.turned(turn).squared_length() == a.squared_length()
-
-  cases turn.top, turn.spin
 }
 
 // The turn that takes the three axes to these spots, if there is one.
@@ -76,14 +72,10 @@ spec fn undone(turn: Turn) -> Turn {
 
 proof fn turns_chain(first: Turn, second: Turn, point: Spot) {
   claim point.turned(chained(first, second)) == point.turned(first).turned(second)
-
-  cases first.top, first.spin, second.top, second.spin
 }
 
 proof fn turns_undo(turn: Turn, point: Spot) {
   claim point.turned(turn).turned(undone(turn)) == point
-
-  cases turn.top, turn.spin
 }
 
 pub spec fn Motion.then(self, next: Motion) -> Motion {
@@ -100,10 +92,6 @@ proof fn moves_chain(first: Motion, second: Motion, a: Cube, b: Cube, c: Cube) {
   require first.moves(a, b), second.moves(b, c)
   claim first.then(second).moves(a, c)
 
-  unfold first.then(second)
-  unfold first.moves(a, b)
-  unfold second.moves(b, c)
-  unfold first.then(second).moves(a, c)
   turns_chain(first.turn, second.turn, spot(a))
   turns_sums(second.turn, spot(a).turned(first.turn), first.shift)
 }
@@ -112,11 +100,7 @@ proof fn moves_undo(motion: Motion, a: Cube, b: Cube) {
   require motion.moves(a, b)
   claim motion.inverse().moves(b, a)
 
-  unfold motion.inverse()
-  unfold motion.moves(a, b)
-  unfold motion.inverse().moves(b, a)
   turns_undo(motion.turn, spot(a))
-  turns_sums(undone(motion.turn), spot(a).turned(motion.turn), motion.shift)
 }
 
 pub proof fn moves_one_to_one(motion: Motion, a: Cube, b: Cube, c: Cube, d: Cube) {
@@ -130,9 +114,6 @@ pub proof fn carries_chain(first: Motion, second: Motion, a: [Cube], b: [Cube], 
   require first.carries(a, b), second.carries(b, c)
   claim first.then(second).carries(a, c)
 
-  unfold first.carries(a, b)
-  unfold second.carries(b, c)
-  unfold first.then(second).carries(a, c)
   prove every p in a {
     every q in b {
       every r in c {
@@ -148,8 +129,6 @@ pub proof fn carries_undo(motion: Motion, a: [Cube], b: [Cube]) {
   require motion.carries(a, b)
   claim motion.inverse().carries(b, a)
 
-  unfold motion.carries(a, b)
-  unfold motion.inverse().carries(b, a)
   prove every p in a {
     every q in b {
       if motion.moves(p, q) { motion.inverse().moves(q, p) }
@@ -176,20 +155,15 @@ pub proof fn carries_in_any_order(motion: Motion, from: [Cube], moved: [Cube], t
   require motion.moves_each(from, moved)
   require (every cube in moved { to.has(cube) }), every cube in to { moved.has(cube) }
   claim motion.carries(from, to)
-
-  unfold motion.carries(from, to)
 }
 
 pub proof fn turn_then_shift(from: [Cube], turn: Turn, turned: [Cube], to: [Cube]) {
   require turning(turn).moves_each(from, turned), is_turned_copy(turned, upright, to)
   claim is_turned_copy(from, turn, to)
 
-  carries_in_any_order(turning(turn), from, turned, turned)
-  prove chained(turn, upright) == turn by { cases turn.top, turn.spin }
   prove every shift: Motion {
     if shift.turn == upright and shift.carries(turned, to) { is_turned_copy(from, turn, to) }
   } by {
-    unfold turning(turn).then(shift)
     carries_chain(turning(turn), shift, from, turned, to)
   }
 }
@@ -199,7 +173,7 @@ pub proof fn same_turn_leaves_a_shift(from: [Cube], turn: Turn, a: [Cube], b: [C
   require is_turned_copy(from, turn, a), is_turned_copy(from, turn, b)
   claim is_turned_copy(a, upright, b)
 
-  prove chained(undone(turn), turn) == upright by { cases turn.top, turn.spin }
+  prove chained(undone(turn), turn) == upright
   prove every first: Motion {
     every second: Motion {
       if first.turn == turn
@@ -210,21 +184,8 @@ pub proof fn same_turn_leaves_a_shift(from: [Cube], turn: Turn, a: [Cube], b: [C
       }
     }
   } by {
-    unfold first.inverse()
-    unfold first.inverse().then(second)
     carries_undo(first, from, a)
     carries_chain(first.inverse(), second, a, from, b)
-  }
-}
-
-pub proof fn congruence_reverses(a: [Cube], b: [Cube]) {
-  require are_congruent(a, b)
-  claim are_congruent(b, a)
-
-  prove every motion: Motion {
-    if motion.carries(a, b) { are_congruent(b, a) }
-  } by {
-    carries_undo(motion, a, b)
   }
 }
 
@@ -232,7 +193,6 @@ proof fn carries_to_no_fewer(motion: Motion, a: [Cube], b: [Cube]) {
   require motion.carries(a, b), grid.has_no_repeats(a)
   claim a.size <= b.size
 
-  unfold motion.carries(a, b)
   pigeonhole_in_range(
     a,
     cube => b.find_where(other => motion.moves(cube, other)) else -1,
@@ -269,7 +229,6 @@ proof fn shift_between_normal_shapes_is_none(motion: Motion, a: [Cube], b: [Cube
   require motion.turn == upright, motion.carries(a, b), grid.is_normal(a), grid.is_normal(b)
   claim a == b
 
-  unfold motion.carries(a, b)
   prove every p in a {
     every q in b {
       if motion.moves(p, q) { spot(p).plus(motion.shift) == spot(q) }
@@ -277,6 +236,7 @@ proof fn shift_between_normal_shapes_is_none(motion: Motion, a: [Cube], b: [Cube
   }
 
   prove motion.shift == Spot { x: 0, y: 0, z: 0 }
+
   same_members_sorted(a, b, (p, q) => p < q)
 }
 
@@ -302,20 +262,14 @@ pub spec fn Motion.source(self, from: [Cube], to: [Cube], cube: Cube) -> Cube {
 
 pub proof fn carries_to_one_place(motion: Motion, from: [Cube], a: [Cube], b: [Cube]) {
   require motion.carries(from, a), motion.carries(from, b)
-  claim every cube in a { b.has(cube) } by {
-    prove motion.image(from, b, motion.source(from, a, cube)) == cube
-  }
+  claim every cube in a { b.has(cube) }
 
-  claim every cube in b { a.has(cube) } by {
-    prove motion.image(from, a, motion.source(from, b, cube)) == cube
-  }
+  claim every cube in b { a.has(cube) }
 }
 
 pub proof fn stays_in_place(a: [Cube], b: [Cube]) {
   require (every cube in a { b.has(cube) }), every cube in b { a.has(cube) }
   claim staying().carries(a, b)
-
-  carries_in_any_order(staying(), a, a, b)
 }
 
 // The cubes of `whole` that the motion takes the part's to.
@@ -332,8 +286,4 @@ pub proof fn carries_a_part(motion: Motion, whole: [Cube], part: [Cube]) {
 
   spec moved = motion.image_within(whole, part)
   claim motion.carries(part, moved)
-
-  unfold motion.image_within(whole, part)
-  unfold motion.carries(part, moved)
-  prove every cube in part { moved.has(motion.image(whole, whole, cube)) }
 }

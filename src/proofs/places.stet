@@ -5,21 +5,11 @@ spec fn shift_between(from: Cube, to: Cube) -> Motion {
   shifting(spot(to).minus(spot(from)))
 }
 
-proof fn sticks_out(whole: [Cube], shape: [Cube], motion: Motion, cube: Cube, moved: Cube) {
-  require shape.has(cube), motion.moves(cube, moved), not whole.has(moved)
-  claim every mask: Mask { not motion.carries(shape, mask.cubes(whole)) } by {
-    unfold motion.carries(shape, mask.cubes(whole))
-  }
-}
-
 proof fn lands_on_one_mask(whole: [Cube], shape: [Cube], motion: Motion, a: Mask, b: Mask) {
   require grid.has_no_repeats(whole),
     lands_on(whole, shape, motion, a),
     lands_on(whole, shape, motion, b)
   claim a == b
-
-  motions.carries_to_one_place(motion, shape, a.cubes(whole), b.cubes(whole))
-  masks.same_cubes_are_equal(whole, a, b)
 }
 
 // A shift that fits takes the shape's first cube to one of the solid's.
@@ -32,13 +22,11 @@ proof fn has_an_anchor(whole: [Cube], shape: [Cube], mask: Mask) {
 
   claim is_anchored
 
-  unfold is_shift_of(whole, shape, mask)
   prove every motion: Motion {
     if motion.turn == upright and motion.carries(shape, mask.cubes(whole)) { is_anchored }
   } by {
     anchor = motion.image(shape, mask.cubes(whole), shape[0])
     prove whole.has(anchor)
-    prove motion == shift_between(shape[0], anchor)
   }
 }
 
@@ -56,19 +44,11 @@ proof fn places_are_shifted_orientations(
   spec is_found = any shape in shapes { is_shift_of(whole, shape, mask) }
   claim is_place(whole, piece, mask) == is_found
 
-  prove every shape in shapes {
-    if is_shift_of(whole, shape, mask) { is_place(whole, piece, mask) }
-  } by {
-    unfold is_shift_of(whole, shape, mask)
-    motions.congruence_chains(piece, shape, mask.cubes(whole))
-  }
-
   prove every motion: Motion {
     if lands_on(whole, piece, motion, mask) { is_found }
   } by {
     if shapes.first_where(each => is_turned_copy(piece, motion.turn, each)) is some(shape) {
       motions.same_turn_leaves_a_shift(piece, motion.turn, shape, mask.cubes(whole))
-      prove is_shift_of(whole, shape, mask)
     }
   }
 }

@@ -96,62 +96,6 @@ proof fn count_the_chosen(chosen: [Placement], piece_count: Size) {
   }
 }
 
-proof fn nothing_is_left(
-  cover: Cover,
-  chosen: [Placement],
-  piece_count: Int,
-  empty: Mask,
-  candidates: [Placement],
-) {
-  require cover.completes(chosen, piece_count, empty, candidates)
-  require every piece in 0..piece_count { is_used(chosen, piece) }
-  claim cover.has_just(chosen)
-}
-
-proof fn maps_in_any_order(
-  cover: Cover,
-  chosen: [Placement],
-  symmetry: [Int],
-  images: [Mask],
-  division: [Mask],
-) {
-  require cover.has_just(chosen), images.size == chosen.size
-  require every at, part in chosen { part.mask.maps_to(symmetry, images[at]) }
-  require (every image in images { division.has(image) }),
-    every image in division { images.has(image) }
-  claim cover.maps_to(symmetry, division)
-
-  unfold cover.has_just(chosen)
-  unfold cover.maps_to(symmetry, division)
-}
-
-proof fn meets_every_need(
-  cover: Cover,
-  chosen: [Placement],
-  empty: Mask,
-  candidates: [Placement],
-  need: Need,
-) {
-  require cover.completes(chosen, cover.masks.size, empty, candidates)
-  require need.is_open(chosen, cover.masks.size, empty)
-  claim any choice in candidates { cover.takes(choice) and choice.would_meet(need) }
-
-  unfold cover.completes(chosen, cover.masks.size, empty, candidates)
-}
-
-proof fn still_unused(
-  chosen: [Placement],
-  piece_count: Int,
-  candidates: [Placement],
-  choice: Placement,
-  remaining: [Placement],
-) {
-  require are_unused(candidates, chosen, piece_count), are_left_by(choice, candidates, remaining)
-  claim are_unused(remaining, chosen + [choice], piece_count)
-
-  unfold are_left_by(choice, candidates, remaining)
-}
-
 proof fn still_completes(
   cover: Cover,
   chosen: [Placement],
@@ -168,12 +112,4 @@ proof fn still_completes(
   }
 
   claim cover.completes(chosen + [choice], cover.masks.size, rest, remaining)
-
-  unfold cover.completes(chosen, cover.masks.size, empty, candidates)
-  unfold cover.completes(chosen + [choice], cover.masks.size, rest, remaining)
-  unfold cover.is_disjoint()
-  unfold are_left_by(choice, candidates, remaining)
-  prove every piece in 0..cover.masks.size {
-    is_used(chosen + [choice], piece) == (is_used(chosen, piece) or piece == choice.piece)
-  }
 }

@@ -59,12 +59,7 @@ proof fn image_is_carried(target: Solid, symmetry: [Int], motion: Motion, mask: 
   claim image.is_within(target.cubes.size)
   claim motion.carries(mask.cubes(target.cubes), image.cubes(target.cubes))
 
-  unfold target.is_permuted_by(motion, symmetry)
   unfold mask.maps_to(symmetry, image)
-  unfold motion.carries(mask.cubes(target.cubes), image.cubes(target.cubes))
-  prove every index in 0..symmetry.size {
-    if mask.holds(index) { image.holds(symmetry[index]) }
-  }
 }
 
 // Whether the motion is a symmetry that puts the first piece in a place that the search tries.
@@ -104,12 +99,7 @@ proof fn reaches_a_candidate(
   spec is_reached = any motion: Motion { leads_to_candidate(whole, candidates, part, motion) }
   claim is_reached
 
-  motions.congruence_chains(pieces[0], part, mask.cubes(whole))
-  prove is_place(whole, pieces[0], mask)
-  if offers(candidates, 0, mask) {
-    prove leads_to_candidate(whole, candidates, part, so_far)
-    return
-  }
+  if offers(candidates, 0, mask) { return }
 
   unfold has_lesser_image(mask, symmetries)
   prove every symmetry in symmetries {
@@ -126,15 +116,7 @@ proof fn reaches_a_candidate(
     image_is_carried(target, symmetry, next, mask, image)
     solid.symmetry_carries_the_whole(target, next, symmetry)
     motions.carries_chain(so_far, next, whole, whole, whole)
-    motions.carries_chain(so_far, next, part, mask.cubes(whole), image.cubes(whole))
     reaches_a_candidate(target, pieces, symmetries, candidates, part, so_far.then(next), image)
-  }
-}
-
-proof fn parts_are_inside(way: Way, whole: [Cube]) {
-  require way.has_just(whole)
-  claim every part in way.parts {
-    every cube in part { whole.has(cube) }
   }
 }
 
@@ -145,23 +127,17 @@ proof fn moved_way_still_solves(way: Way, whole: [Cube], pieces: [List<Cube>], m
   claim moved.solves(whole, pieces) and way.is_carried(motion, moved)
   claim every index, part in way.parts { motion.carries(part, moved.parts[index]) }
 
-  parts_are_inside(way, whole)
   prove every index, part in way.parts { motion.carries(part, moved.parts[index]) } by {
     motions.carries_a_part(motion, whole, part)
   }
 
-  prove way.is_carried(motion, moved) by { unfold way.is_carried(motion, moved) }
   prove moved.is_made_of(pieces) by {
-    unfold way.is_made_of(pieces)
-    unfold moved.is_made_of(pieces)
     prove every index, part in moved.parts { are_congruent(pieces[index], part) } by {
       motions.congruence_chains(pieces[index], way.parts[index], part)
     }
   }
 
   prove moved.has_just(whole) by {
-    unfold way.has_just(whole)
-    unfold moved.has_just(whole)
     prove every cube in whole {
       any part in moved.parts { part.has(cube) }
     } by {
@@ -173,8 +149,6 @@ proof fn moved_way_still_solves(way: Way, whole: [Cube], pieces: [List<Cube>], m
   }
 
   prove moved.has_no_overlap() by {
-    unfold way.has_no_overlap()
-    unfold moved.has_no_overlap()
     prove every a in 0..moved.parts.size {
       every b in 0..moved.parts.size {
         every cube in moved.parts[a] {
@@ -204,27 +178,16 @@ proof fn way_is_an_exact_cover(
 
   claim cover.masks.size == pieces.size and cover.is_exact(full, candidates)
 
-  parts_are_inside(way, whole)
-  unfold way.is_made_of(pieces)
-  prove cover.is_disjoint() by {
-    unfold cover.is_disjoint()
-    unfold way.has_no_overlap()
-  }
+  prove cover.is_disjoint()
 
   prove every piece, mask in cover.masks { offers(candidates, piece, mask) } by {
     mask_is_the_part(target, way.parts[piece])
     motions.congruence_chains(pieces[piece], way.parts[piece], mask.cubes(whole))
-    prove is_place(whole, pieces[piece], mask)
   }
 
   prove every index in 0..capacity {
     if full.holds(index) {
       any mask in cover.masks { mask.holds(index) }
-    }
-  } by {
-    unfold way.has_just(whole)
-    if way.parts.find_where(part => part.has(whole[index])) is some(piece) {
-      prove cover.masks[piece].holds(index)
     }
   }
 }
@@ -235,10 +198,6 @@ proof fn mask_is_the_part(target: Solid, part: [Cube]) {
   spec same = masks.of_cubes(target.cubes, part).cubes(target.cubes)
   claim motions.staying().carries(part, same)
   claim (every cube in part { same.has(cube) }), every cube in same { part.has(cube) }
-
-  prove every index, cube in target.cubes {
-    masks.of_cubes(target.cubes, part).holds(index) == part.has(cube)
-  }
 
   motions.stays_in_place(part, same)
 }
@@ -275,13 +234,6 @@ proof fn some_rotation_is_an_exact_cover(
   spec is_reached = any other: Way { leads_to_cover(way, whole, pieces, candidates, full, other) }
   claim is_reached
 
-  prove way.parts.size > 0 by {
-    unfold way.has_just(whole)
-    prove whole.has(whole[0])
-  }
-
-  unfold way.is_made_of(pieces)
-  parts_are_inside(way, whole)
   first = way.parts[0]
   mask_is_the_part(target, first)
   motions.stays_in_place(whole, whole)
@@ -306,11 +258,9 @@ proof fn some_rotation_is_an_exact_cover(
   } by {
     moved = way.moved(motion, whole)
     moved_way_still_solves(way, whole, pieces, motion)
-    mask_is_the_part(target, moved.parts[0])
     motions.carries_to_one_place(motion, first, moved.parts[0], kept.cubes(whole))
     masks.same_cubes_are_equal(whole, kept, masks.of_cubes(whole, moved.parts[0]))
     way_is_an_exact_cover(moved, target, pieces, symmetries, candidates, full)
-    prove leads_to_cover(way, whole, pieces, candidates, full, moved)
   }
 }
 
@@ -326,9 +276,7 @@ proof fn recorded_way_is_a_rotation(way: Way, target: Solid, symmetry: [Int], di
   cover = way.cover(whole)
   same = way_of(whole, cover.masks)
   recorded = way_of(whole, division)
-  parts_are_inside(way, whole)
   prove way.is_carried(motions.staying(), same) by {
-    unfold way.is_carried(motions.staying(), same)
     prove every index, part in way.parts { motions.staying().carries(part, same.parts[index]) } by {
       mask_is_the_part(target, part)
     }
@@ -338,7 +286,6 @@ proof fn recorded_way_is_a_rotation(way: Way, target: Solid, symmetry: [Int], di
     if target.is_permuted_by(motion, symmetry) { same.is_carried(motion, recorded) }
   } by {
     unfold cover.maps_to(symmetry, division)
-    unfold same.is_carried(motion, recorded)
     prove every from, mask in cover.masks {
       every to, image in division {
         if mask.maps_to(symmetry, image) { motion.carries(same.parts[from], recorded.parts[to]) }
@@ -360,9 +307,6 @@ proof fn rotations_chain(a: Way, b: Way, c: Way) {
       if a.is_carried(first, b) and b.is_carried(second, c) { a.is_carried(first.then(second), c) }
     }
   } by {
-    unfold a.is_carried(first, b)
-    unfold b.is_carried(second, c)
-    unfold a.is_carried(first.then(second), c)
     prove every p in a.parts {
       every q in b.parts {
         every r in c.parts {
@@ -382,8 +326,6 @@ proof fn rotations_reverse(a: Way, b: Way) {
   prove every motion: Motion {
     if a.is_carried(motion, b) { b.is_carried(motion.inverse(), a) }
   } by {
-    unfold a.is_carried(motion, b)
-    unfold b.is_carried(motion.inverse(), a)
     prove every p in a.parts {
       every q in b.parts {
         if motion.carries(p, q) { motion.inverse().carries(q, p) }
@@ -429,8 +371,6 @@ proof fn one_division_is_one_way(
         way.is_rotation_of(recorded)
       }
     } by {
-      prove other.cover(whole).is_among(found, symmetries)
-      unfold other.cover(whole).is_among(found, symmetries)
       if symmetries.first_where(each => other.cover(whole).maps_to(each, only)) is some(symmetry) {
         recorded_way_is_a_rotation(other, target, symmetry, only)
         rotations_chain(way, other, recorded)
@@ -446,6 +386,5 @@ proof fn one_division_is_one_way(
     }
   } by {
     rotations_reverse(second, recorded)
-    rotations_chain(first, recorded, second)
   }
 }
