@@ -14,13 +14,14 @@
 4. Every piece slides straight into place without passing through another.
 5. I can glue every piece: its cubes are joined face to face.
 6. I can follow the order at a table: no piece comes up from below, or is left in the air.
-7. The drawings show the very puzzle that was checked.
+7. Each piece after the first touches one that's already there.
+8. The pieces are irregular, and no two are the same shape, though two may be mirror images.
+9. The drawings show the very puzzle that was checked, and each stays inside its card.
 
 ## Other rules
-- "Irregular" means that no piece is a plain bar, slab or block, so each has at least three cubes. No two
-  pieces are the same shape, though two may be mirror images. Their sizes are roughly equal.
+- "Irregular" means that no piece is a plain bar, slab or block, so each has at least three cubes. The
+  pieces' sizes are roughly equal.
 - A piece moves along one of the grid's axes, from outside the solid, and the others stay still.
-- Each piece after the first touches one that's already there.
 - Of the possible orders, the one with the fewest pieces that could tip is chosen, and then the one with
   the fewest moves from the left or from behind, which are harder to see.
 - A step says "Steady it" if its piece's center of mass isn't over what it rests on. Whether the piece's
@@ -28,6 +29,7 @@
 - Pieces are lettered by size and shape, and posed by shape alone, so their cards don't spoil the answer.
 - A count stops at the second way. A count that has begun is always finished, so a run can pass its time
   limit by some seconds.
-- The sheet and a line on standard error give the command that makes the same puzzle again.
+- The sheet and a line on standard error give the command that makes the same puzzle again, with a
+  plan's name quoted for the shell.
 - A plan's layers need the same number of rows, and a short row ends in gaps. `--out` can't be the plan.
 - A run that fails leaves the `--out` file as it was.

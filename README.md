@@ -21,23 +21,34 @@ pieces nearly always fit in several ways, as with a 4x4x4 cube in 12, so the sea
 20,000 cuts (`--max-cuts`) or a minute (`--time-limit`). It exits with 1 if it gave up, 2 for a bad
 request, and 3 if it couldn't write the sheet.
 
-## What's proved
-- None of the 24 turns mirrors or bends a shape.
-- The test for a cube in a piece's way misses none along its path, and raises no false alarm.
-
 ## What's checked on every run
-The cutter isn't proved. Each design is checked before it's drawn, and it's proved that one that passes:
+The cutter and the search for an order aren't proved. Instead, each design is checked before it's drawn,
+and it's proved (src/puzzle.stet) that one that passes:
 - fills the solid exactly, with no gap, no overlap and nothing sticking out
+- has just one answer: any way to fill the solid with its pieces is the answer, turned as a whole
 - has each piece slide straight in without meeting an earlier one
-- has no piece come up from below, and rests each one on the table or on an earlier piece.
+- has no piece come up from below, and rests each one on the table or on an earlier piece
+- puts each piece after the first face to face with an earlier one
+- has pieces that can each be glued, with no group of cubes that would come away
+- has no piece that's a plain bar, slab or block, and no two of the same shape.
 
-The check also needs each piece to be joined, and the number of ways to be one. It's proved that neither
-is skipped, but the code that works them out is only tested.
+## What's proved
+These are about calls that finish. It isn't proved that the program can't panic.
+- When the count says one way, it has missed none, for any pieces and any solid of up to 125 cubes.
+- The 24 turns are all the rotations of the grid, and none mirrors or bends a shape.
+- Every place that the count tries for a piece is that piece turned and shifted, and never mirrored.
+  So is the pose that's chosen for its card, and its view from behind. That proof stops at the cubes
+  that are handed over to be drawn.
+- The tests for joined cubes, a plain block, the same shape, touching and a cube in a piece's way each
+  miss nothing, and raise no false alarm.
 
 ## What's only tested
-- Counting the ways. It's compared with a plain model, and with the published counts for the Soma cube,
-  the diabolical cube, the Slothouber-Graatsma puzzle and pentominoes.
-- That the pieces are irregular and all differ, that an order is found if there is one, and the warning
-  that a piece may tip.
+- That good designs are found and accepted, and that a count other than one is right. The count is
+  compared with a plain model on solids of up to 125 cubes, and with the published counts for the Soma
+  cube, the diabolical cube, the Slothouber-Graatsma puzzle and pentominoes.
+- That an order is found if there is one, that it's the easiest, and the warning that a piece may tip.
+- Reading a size or a plan, that a seed repeats, and that a failed run leaves the old sheet whole.
 - The drawings. test/read_the_sheet.py reads the pieces and steps back from the SVG, follows the steps,
-  and counts the ways again with a solver of its own.
+  and counts the ways again with a solver of its own, except for a 5x5x5 cube in 12. It checks the arrows,
+  the "Steady it" warnings, the squares on the table and the Finished card, and that each drawing stays
+  in its card and clear of the others. Of text, it checks the position but not the width.
