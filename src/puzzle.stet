@@ -81,22 +81,25 @@ pub fn Puzzle.new(target: Solid, steps: [Step]) -> Puzzle {
   if not target.cubes.all(cube => cubes.count(other => other == cube) == 1) { fail Flaw.bad_fill }
   if not cubes.all(cube => target.cubes.has(cube)) { fail Flaw.bad_fill }
   if not steps.all(step => grid.is_joined(step.cubes)) { fail Flaw.loose_cubes }
-  proof no_cube_is_placed_twice(steps)
   if steps.any(step => grid.is_block(step.cubes)) { fail Flaw.plain_piece }
-  if has_twins(steps) { fail Flaw.twin_pieces }
   for index, step in steps {
     if not sliding.can_place(step.cubes, step.from, placed_by(steps[..index])) {
       fail Flaw.cannot_assemble
     }
   }
 
-  // This comes last because it's by far the slowest. The steps themselves are one way.
+  // This is by far the slowest check. The steps themselves are one way.
   proof the_steps_are_a_way(steps, target.cubes)
   pieces = pieces_of(steps)
   prove pieces == answer_of(steps).parts
   match ways.count(target, pieces, 2) {
     0 => panic("the count missed the way that the pieces were cut")
-    1 => Puzzle { target, steps }
+    1 => {}
     else => fail Flaw.several_ways
   }
+
+  // The cutter already avoids twins, so looking for them any sooner would only slow down recutting.
+  proof no_cube_is_placed_twice(steps)
+  if has_twins(steps) { fail Flaw.twin_pieces }
+  Puzzle { target, steps }
 }
