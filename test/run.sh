@@ -27,5 +27,12 @@ cmp printed.svg saved.svg
 expect_exit 1 "$PROGRAM" 3x3x3 --pieces 7 --max-cuts 1000000000 --time-limit 1s
 expect_text err 'a higher --time-limit'
 
+# This seed's puzzle comes after more cuts than the usual limit allows.
+expect_exit 0 "$PROGRAM" 6x2x2 --pieces 6 --seed 4 --max-cuts 30000
+expect_text err 'cut 23,570 fits'
+mv out late.svg
+expect_exit 0 "$PROGRAM" $(sed 's/^cubecut //; s/:.*//' err)
+cmp out late.svg
+
 expect_exit 0 "$PROGRAM" --help
 expect_text out usage
