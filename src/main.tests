@@ -31,6 +31,24 @@ test "the command that it reports makes the same puzzle again" with scenarios {
   })
 }
 
+fn option_in(command: Str, name: Str) -> Str? {
+  (_, rest) = command.cut_text(" {name} ")
+  (try rest).words().first()
+}
+
+test "the command that it reports may search at least as long as the run that made it"
+    with scenarios {
+  cuts = each(1, 20_000, 20_001, Int.max_value())
+  limit = each(0s, 1m, 60.001s, 1000h)
+  with_tool(() => {
+    first = run_command("2x2x2 -s 1 --max-cuts {cuts} --time-limit {limit}")
+    (recipe, _) = first.stderr.trim_prefix("cubecut ").cut(':')
+    expect (option_in(recipe, "--max-cuts") else "20000") == "{max(cuts, 20_000)}"
+    expect (option_in(recipe, "--time-limit") else "60s") == "{max(limit, 1m)}"
+    expect run_command(recipe) == first
+  })
+}
+
 test "the command that it reports quotes a plan's name for the shell" with scenarios {
   with_tool(() => {
     write_file("my plan", "###\n###\n###\n\n###\n###\n...\n")
