@@ -10,6 +10,9 @@ import ./solid { Solid }
 
 type CutCount = Int where it >= 1
 
+const usual_max_cuts = 20_000
+const usual_time_limit = 1m
+
 // Cuts a solid into a block puzzle with just one answer, and draws it as SVG.
 data Options {
   solid: Text?,  // a size such as 3x3x3 (the default), or pyramid, stairs, chair, arch or well
@@ -17,8 +20,8 @@ data Options {
   pieces: PieceCount?,  // how many pieces; by default, about the square root of the number of cubes
   seed: u64?,  // which puzzle to make; by default, a new one each time
   out: cli.File?,  // save the SVG here, instead of printing it
-  max_cuts: CutCount = 20_000,  // give up after this many cuts
-  time_limit: Duration = 1m,  // start no new cut after this long
+  max_cuts: CutCount = usual_max_cuts,  // give up after this many cuts
+  time_limit: Duration = usual_time_limit,  // start no new cut after this long
 } where solid is none or plan is none, "give a SOLID or a --plan, but not both"
 
 Options is cli.Cli {
@@ -70,6 +73,14 @@ fn read_target(options: Options) -> (Solid, Text) {
   (solid.parse(name), name)
 }
 
+// A puzzle that was found under a raised limit may be out of reach without it.
+fn raised_limits(options: Options) -> Text {
+  var arguments = ""
+  if options.max_cuts > usual_max_cuts { arguments += " --max-cuts {options.max_cuts}" }
+  if options.time_limit > usual_time_limit { arguments += " --time-limit {options.time_limit}" }
+  arguments
+}
+
 fn would_overwrite_plan(options: Options) -> Bool {
   options.plan is some(plan)
     and options.out is some(out)
@@ -91,7 +102,7 @@ fn run(options: Options) {
   seed = options.seed else u64(Random.below(1_000_000))
   Design { puzzle, rejected } = search(options, target, piece_count, seed)
 
-  recipe = "{target_name} --pieces {piece_count} --seed {seed}"
+  recipe = "{target_name} --pieces {piece_count} --seed {seed}{raised_limits(options)}"
   svg = sheet.draw(puzzle, "cubecut {recipe}")
   io.save_or_print(options.out?.path(), add => add(svg)) catch e {
     fail Failure.write_failed("{e}")
