@@ -1,0 +1,33 @@
+#!/usr/bin/env python3
+"""Gives a real shell the command that a run reports, and checks that it makes the same sheet."""
+import os
+import re
+import subprocess
+import xml.etree.ElementTree as ElementTree
+
+PROGRAM = os.environ["PROGRAM"]
+
+
+def as_shown(text):
+    """Returns the words of a <text> as a viewer shows them."""
+    words = re.sub("[\t\n]", " ", "".join(text.itertext()))
+    keeps_spaces = text.get("{http://www.w3.org/XML/1998/namespace}space") == "preserve"
+    return words if keeps_spaces else re.sub(" +", " ", words)
+
+
+def check(name):
+    with open(name, "w") as plan:
+        plan.write("##\n##\n\n##\n##\n")
+    first = subprocess.run([PROGRAM, b"--plan=" + name, "-s", "1"], capture_output=True, check=True)
+    texts = map(as_shown, ElementTree.fromstring(first.stdout).findall(".//{*}text"))
+    [on_sheet] = [text for text in texts if text.startswith("cubecut ")]
+    on_screen = first.stderr.decode().rpartition(": cut ")[0]
+    for command in on_sheet, on_screen:
+        script = f'cubecut() {{ "$PROGRAM" "$@"; }}; {command}'
+        again = subprocess.run(["bash", "-c", script.encode()], capture_output=True)
+        assert again.stdout == first.stdout, f"for {name}, {command!r} gave {again.stderr}"
+    os.remove(name)
+
+
+for name in b"-porch", b"front  porch", b"caf\xe9":
+    check(name)
