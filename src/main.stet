@@ -63,10 +63,30 @@ fn describe(rejected: Rejected) -> Text {
     .join(", ")
 }
 
+fn plan_argument(name: Str) -> Text {
+  // As a word of its own, a name that starts with a dash would be taken for an option.
+  separator = if name.starts_with("-") { "=" } else { " " }
+  "--plan{separator}{shell_word(name)}"
+}
+
+// Spells out in bytes any name that a terminal or an SVG file couldn't show as it is.
+fn shell_word(name: Str) -> Text {
+  if not name.chars.any(char => char.is_unsafe_to_print() or Int(char) is 0xfffe | 0xffff) {
+    return shlex.quote(name)
+  }
+
+  spelled = system.raw_name_bytes(name).map(byte => {
+    is_plain = byte is ' '..='~' and byte is not '\'' | '\\'
+    if is_plain { "{Char(byte)}" } else { "\\{Int(byte).to_radix(8, 3)}" }
+  })
+
+  "$'{spelled.join("")}'"
+}
+
 // Returns the solid, and the arguments that name it.
 fn read_target(options: Options) -> (Solid, Text) {
   if options.plan is some(plan) {
-    return (solid.parse_plan(io.read_text(plan.path())), "--plan {shlex.quote(plan.text())}")
+    return (solid.parse_plan(io.read_text(plan.path())), plan_argument(plan.text()))
   }
 
   name = options.solid else "3x3x3"

@@ -59,7 +59,7 @@ fn header(design: Puzzle, recipe: Str) -> Section {
     <text class='title' y='76'>A block puzzle in {design.steps.size} pieces</text>
     <text y='110'>Glue {design.target.cubes.size} cubes into the pieces below, and build the solid on the right.</text>
     <text y='132'>There's just one way to do it, apart from turning the whole solid.</text>
-    <text class='note' y='162'>{recipe}</text>
+    <text class='note' y='162' xml:space='preserve'>{recipe}</text>
     <g id='target'>{target.centered(850, 108, picture.percent_to_fit([target], 220, 156))}</g>
     """
   Section { svg, height: header_height }
