@@ -361,6 +361,7 @@ def check(arguments, cube_count, recount=True):
         check_painting_order(picture)
     if recount:
         assert count_ways(target, shapes) == 1
+    return sheet
 
 
 with open("hook.txt", "w") as plan:
@@ -373,6 +374,12 @@ for seed in range(5):
         ("--plan hook.txt", 13),
     ]:
         check(f"{solid} -s {seed}", cube_count)
+
+# A command that's too long for one line.
+long_name = "a-hook-for-the-workshop-wall-" * 7
+os.link("hook.txt", long_name)
+command = with_class(check(f"--plan {long_name} -s 1", 13), "note")[0]
+assert max(map(len, command.itertext())) <= 100, "the command runs under the solid"
 
 # A move from behind is rare.
 check("arch -s 5", 32)
