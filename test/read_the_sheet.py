@@ -10,6 +10,7 @@ import math
 import os
 import re
 import subprocess
+import unicodedata
 import xml.etree.ElementTree as ElementTree
 from fractions import Fraction
 
@@ -255,12 +256,37 @@ def cube_corners(sheet):
     return set().union(*faces)
 
 
-def marks(element, cube):
-    """Returns points that bound what the element draws in its parent. Text only has its anchor."""
+def read_styles(sheet):
+    rules = re.findall(r"(\S+) \{(.*?)\}", sheet.find("{*}style").text)
+    return {name: dict(re.findall(r"([\w-]+): ([^;]*\w)", body)) for name, body in rules}
+
+
+def char_width(char, family):
+    """Estimates the width in ems, on the generous side for the sheet's own words."""
+    if unicodedata.east_asian_width(char) in "WF":
+        return 1.24
+    return 0.35 if char in " .,:'fijlrt" and family != "monospace" else 0.62
+
+
+def text_corners(text, styles):
+    style = styles["text"] | styles.get(f".{text.get('class')}", {})
+    [size] = numbers(style["font-size"])
+    corners = []
+    for line in [text, *text]:
+        if line.text:
+            x, y = (float(line.get(name, 0)) for name in "xy")
+            width = size * sum(char_width(char, style["font-family"]) for char in line.text)
+            left = x - width / 2 if style.get("text-anchor") == "middle" else x
+            corners += [(left, y - 0.75 * size), (left + width, y + 0.2 * size)]
+    return corners
+
+
+def marks(element, cube, styles):
+    """Returns points that bound what the element draws in its parent."""
     kind = element.tag.partition("}")[2]
     x, y = (float(element.get(name, 0)) for name in "xy")
     if kind == "g":
-        points = [point for child in element for point in marks(child, cube)]
+        points = [point for child in element for point in marks(child, cube, styles)]
     elif kind == "use":
         points = [(x + right, y + down) for right, down in cube]
     elif kind == "rect":
@@ -269,7 +295,7 @@ def marks(element, cube):
         x, y, radius = (float(element.get(name)) for name in ("cx", "cy", "r"))
         points = [(x - radius, y - radius), (x + radius, y + radius)]
     elif kind == "text":
-        points = [(x, y)]
+        points = text_corners(element, styles)
     else:
         points = {"polygon": polygon_points, "path": path_points}[kind](element)
     return transformed(points, element)
@@ -292,18 +318,18 @@ def check_packed(boxes, frame, what):
 
 def check_layout(sheet):
     """Each drawing stays in its card and each card on the page, and none runs into another."""
-    cube, on_page = cube_corners(sheet), []
+    cube, styles, on_page = cube_corners(sheet), read_styles(sheet), []
     for section in sheet.findall("{*}g"):
         for item in section:
-            on_page.append(box(transformed(marks(item, cube), section)))
+            on_page.append(box(transformed(marks(item, cube, styles), section)))
             if with_class(item, "card"):
                 frame, contents = item
                 drawings = [
-                    box(transformed(marks(each, cube), contents))
+                    box(transformed(marks(each, cube, styles), contents))
                     for each in contents
                     if each.get("class") != "badge"  # A letter is meant to be on top of its circle.
                 ]
-                check_packed(drawings, box(marks(frame, cube)), "a drawing")
+                check_packed(drawings, box(marks(frame, cube, styles)), "a drawing")
     left, top, width, height = numbers(sheet.get("viewBox"))
     check_packed(on_page, [(left, left + width), (top, top + height)], "a card or heading")
 
@@ -361,7 +387,6 @@ def check(arguments, cube_count, recount=True):
         check_painting_order(picture)
     if recount:
         assert count_ways(target, shapes) == 1
-    return sheet
 
 
 with open("hook.txt", "w") as plan:
@@ -375,11 +400,12 @@ for seed in range(5):
     ]:
         check(f"{solid} -s {seed}", cube_count)
 
-# A command that's too long for one line.
-long_name = "a-hook-for-the-workshop-wall-" * 7
-os.link("hook.txt", long_name)
-command = with_class(check(f"--plan {long_name} -s 1", 13), "note")[0]
-assert max(map(len, command.itertext())) <= 100, "the command runs under the solid"
+# Commands that are too long for one line, with narrow, wide and spelled-out characters.
+for name in "a-hook-for-the-workshop-wall-" * 7, "W" * 255, "木" * 85, "\x01" * 255:
+    os.link("hook.txt", name)
+    check(f"--plan {name} -s 1", 13)
+check(f"--plan {'./' * 400}hook.txt -s 1", 13)
+check(f"pyramid -s {2**64 - 1} --max-cuts {2**63 - 1} --time-limit 1000h", 35)
 
 # A move from behind is rare.
 check("arch -s 5", 32)
