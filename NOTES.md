@@ -31,6 +31,7 @@
   limit by some seconds.
 - The sheet and a line on standard error give the command that makes the same puzzle again, with a
   plan's name quoted for the shell, and any limit that was raised. A name that can't be printed is
-  spelled as in `$'caf\351'`, which needs a shell such as bash or zsh.
+  spelled as in `$'caf\351'`, which needs a shell such as bash or zsh. A long command wraps on
+  the sheet, and is still typed as one line.
 - A plan's layers need the same number of rows, and a short row ends in gaps. `--out` can't be the plan.
 - A run that fails leaves the `--out` file as it was.

@@ -51,4 +51,4 @@ These are about calls that finish. It isn't proved that the program can't panic.
 - The drawings. test/read_the_sheet.py reads the pieces and steps back from the SVG, follows the steps,
   and counts the ways again with a solver of its own, except for a 5x5x5 cube in 12. It checks the arrows,
   the "Steady it" warnings, the squares on the table and the Finished card, and that each drawing stays
-  in its card and clear of the others. Of text, it checks the position but not the width.
+  in its card and clear of the others. The width of text is an estimate, since fonts differ.

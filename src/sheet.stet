@@ -1,5 +1,6 @@
 // Lays out the whole puzzle as one SVG document.
 import markup
+import unicode
 import ./answer
 import ./grid
 import ./parts { Label, Part }
@@ -15,6 +16,8 @@ const header_height = 190
 const heading_height = 64
 const part_card_height = 310
 const step_columns = 2
+const recipe_columns = 88  // This many characters fit to the left of the solid.
+const recipe_line_height = 18
 
 const style: Html = """
   <style>
@@ -22,6 +25,7 @@ const style: Html = """
   .title \{ font-family: Georgia, serif; font-size: 38px }
   .heading \{ font-family: Georgia, serif; font-size: 24px }
   .note \{ fill: #6f6458 }
+  .recipe \{ font-family: monospace; font-size: 13px; fill: #6f6458 }
   .hint \{ font-size: 11px; fill: #6f6458; text-anchor: middle }
   .badge \{ font-weight: bold; text-anchor: middle }
   .card \{ fill: #fff; stroke: #e2dacd }
@@ -52,17 +56,36 @@ pub fn draw(design: Puzzle, recipe: Str) -> Text {
   document.xml()
 }
 
+// Breaks the command as a terminal would. It drops no space, since one may be part of a name.
+fn recipe_lines(recipe: Str) -> List<Text> {
+  var lines = List<Text>(), line = ""
+  for grapheme in unicode.graphemes(recipe) {
+    if unicode.display_width(line) + unicode.display_width(grapheme) > recipe_columns {
+      lines.push(replace(edit line, ""))
+    }
+
+    line += grapheme
+  }
+
+  lines + [line]
+}
+
 fn header(design: Puzzle, recipe: Str) -> Section {
   wood = Paint { fill: "#dfb782", edge: "#6b4e2c" }
   target = picture.cubes(picture.painted(design.target.cubes, wood))
+  var lines = List<Html>()
+  for index, line in recipe_lines(recipe) {
+    lines.push("<tspan x='0' y='{162 + index * recipe_line_height}'>{line}</tspan>")
+  }
+
   svg: Html = """
     <text class='title' y='76'>A block puzzle in {design.steps.size} pieces</text>
     <text y='110'>Glue {design.target.cubes.size} cubes into the pieces below, and build the solid on the right.</text>
     <text y='132'>There's just one way to do it, apart from turning the whole solid.</text>
-    <text class='note' y='162' xml:space='preserve'>{recipe}</text>
+    <text class='recipe' xml:space='preserve'>{lines}</text>
     <g id='target'>{target.centered(850, 108, picture.percent_to_fit([target], 220, 156))}</g>
     """
-  Section { svg, height: header_height }
+  Section { svg, height: header_height + (lines.size - 1) * recipe_line_height }
 }
 
 fn card_width(columns: Int) -> Int { (page_width - 2 * margin + gutter) / columns - gutter }
