@@ -34,5 +34,9 @@ mv out late.svg
 expect_exit 0 "$PROGRAM" $(sed 's/^cubecut //; s/:.*//' err)
 cmp out late.svg
 
+# It stops reading a plan that's far too long, so the writer never gets to its end.
+{ yes '#' | head -c 5000000 && touch all_read; } | expect_exit 2 "$PROGRAM" --plan /dev/stdin
+[ ! -e all_read ] || { echo "it read all of a huge plan"; exit 1; }
+
 expect_exit 0 "$PROGRAM" --help
 expect_text out usage
