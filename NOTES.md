@@ -34,4 +34,5 @@
   spelled as in `$'caf\351'`, which needs a shell such as bash or zsh. A long command wraps on
   the sheet, and is still typed as one line.
 - A plan's layers need the same number of rows, and a short row ends in gaps. `--out` can't be the plan.
+- A plan of more than a million bytes is refused.
 - A run that fails leaves the `--out` file as it was.

@@ -86,7 +86,8 @@ fn shell_word(name: Str) -> Text {
 // Returns the solid, and the arguments that name it.
 fn read_target(options: Options) -> (Solid, Text) {
   if options.plan is some(plan) {
-    return (solid.parse_plan(io.read_text(plan.path())), plan_argument(plan.text()))
+    layers = io.read_text(plan.path(), max_bytes: solid.max_plan_bytes)
+    return (solid.parse_plan(layers), plan_argument(plan.text()))
   }
 
   name = options.solid else "3x3x3"

@@ -109,3 +109,12 @@ test "it reads a solid from a plan, and never overwrites the plan" with scenario
     expect run_command(each("--plan old.svg", "3x3x3 --plan a&b")).exit_code == 2
   })
 }
+
+test "a plan can have a million bytes, and no more" with scenarios {
+  with_tool(() => {
+    write_file("full", "##\n##\n\n##\n##".pad_end(1_000_000))
+    write_file("over", "##\n##\n\n##\n##".pad_end(1_000_001))
+    expect run_command("--plan full -s 1").exit_code == 0
+    expect run_command("--plan over -s 1") == failure(2, "\"over\": it's too large")
+  })
+}

@@ -5,6 +5,9 @@ import ./turns { Turn }
 
 pub const max_cubes = 125
 
+// The most sprawling solid needs under a tenth of this, with every gap drawn.
+pub const max_plan_bytes = 1_000_000
+
 pub type Solid { pub readonly cubes: List<Cube> }
   claim 1 <= @cubes.size <= max_cubes
   // No cube is listed twice, and the lowest stand on the table, which is at z = 0.
