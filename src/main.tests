@@ -81,6 +81,16 @@ test "it gives up at either limit, and leaves the old file alone" with scenarios
   })
 }
 
+// A cross has no two joined pieces of about one size, plain or not.
+test "it says why a solid couldn't be carved" with scenarios {
+  with_tool(() => {
+    arm = ".....#\n".repeat(5)
+    write_file("cross", "{arm}###########\n{arm}")
+    expect run_command("--plan cross -p 2 -s 1 --max-cuts 3").stderr
+      .contains("(3 couldn't be carved into different irregular pieces of about one size)")
+  })
+}
+
 test "a file that can't be saved exits with 3" with scenarios {
   with_tool(() => {
     expect run_command("-o no/such.svg") == failure(3, "\"no/such.svg\": no such file or folder")
