@@ -52,7 +52,7 @@ fn search(options: Options, target: Solid, piece_count: PieceCount, seed: u64) -
 
 fn describe(rejected: Rejected) -> Text {
   reasons = [
-    (rejected.dead_ends, "gave plain or repeated pieces"),
+    (rejected.dead_ends, "couldn't be carved into different irregular pieces of about one size"),
     (rejected.no_order, "couldn't be slid together"),
     (rejected.several_ways, "fit in several ways"),
   ]

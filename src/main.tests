@@ -68,15 +68,12 @@ test "a request that makes no sense exits with 2" with scenarios {
 
 test "it gives up at either limit, and leaves the old file alone" with scenarios {
   with_tool(() => {
+    why = "couldn't be carved into different irregular pieces of about one size"
     advice = "Try another number of pieces, or a higher"
-    expect run_command("9x1x1 --max-cuts 3 -o old.svg") == failure(
-      1,
-      "found no puzzle in 3 cuts (3 gave plain or repeated pieces). {advice} --max-cuts",
-    )
-    expect run_command("9x1x1 --time-limit 0s -o old.svg") == failure(
-      1,
-      "found no puzzle in 1 cut (1 gave plain or repeated pieces). {advice} --time-limit",
-    )
+    expect run_command("9x1x1 --max-cuts 3 -o old.svg")
+      == failure(1, "found no puzzle in 3 cuts (3 {why}). {advice} --max-cuts")
+    expect run_command("9x1x1 --time-limit 0s -o old.svg")
+      == failure(1, "found no puzzle in 1 cut (1 {why}). {advice} --time-limit")
     expect read_file("old.svg") == "old"
   })
 }
