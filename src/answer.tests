@@ -19,6 +19,14 @@ test "each step names its piece and its move, and fades the earlier pieces" {
 expect instruction(Step { cubes: shape("001 101 201"), from: :up }, shape("000"))
   == "Lower it from above. Steady it: it may tip."
 
+test "a step warns if its piece would tip the one below it" {
+  post = Step { cubes: shape("000 001 101"), from: :up }
+  load = Step { cubes: shape("102 103 104 204"), from: :up }
+  design = Puzzle(solid.Solid(post.cubes + load.cubes), [post, load])
+  expect frames(design, parts.of(design)).map(frame => frame.instruction)
+    == ["Set it on the table.", "Lower it from above. Steady it: it may tip."]
+}
+
 test "an arrow points the way that the piece moves" {
   (from, angle) = each(
     (Direction.up, "90.0"),
