@@ -184,11 +184,61 @@ def is_left_of(a, b, point):
     return (b[0] - a[0]) * (point[1] - a[1]) > (b[1] - a[1]) * (point[0] - a[0])
 
 
-def may_tip(piece, built):
-    feet = [(x, y) for x, y, z in piece if z == 0 or (x, y, z - 1) in built]
-    corners = {(x + right, y + back) for x, y in feet for right in (0, 1) for back in (0, 1)}
-    center = [Fraction(sum(axis), len(piece)) + Fraction(1, 2) for axis in zip(*piece)]
-    return not all(is_left_of(a, b, center) for a, b in convex_hull(corners))
+def rise(piece, x, y):
+    """How far a point rises, in terms of a small lift and two tilts of its piece, each both ways."""
+    if piece == "table":
+        return {}
+    return {
+        (piece, motion, sign): Fraction(sign * lever)
+        for motion, lever in enumerate((1, x, y))
+        for sign in (1, -1)
+    }
+
+
+def plus(terms, others, times):
+    total = dict(terms)
+    for name, factor in others.items():
+        total[name] = total.get(name, 0) + times * factor
+    return {name: factor for name, factor in total.items() if factor}
+
+
+def can_be_negative(goal, limits):
+    """Whether some unknowns >= 0 make the goal < 0 and each limit >= 0. This is exact."""
+    while falling := [name for name, factor in goal.items() if factor < 0]:
+        unknown = min(falling)
+        blocking = [name for name, limit in limits.items() if limit.get(unknown, 0) < 0]
+        if not blocking:
+            return True
+        # The limit's own value takes over as an unknown.
+        limit = limits.pop(min(blocking))
+        zero = plus({}, limit | {min(blocking): -1}, -1 / limit[unknown])
+        limits[unknown] = {unknown: 1}
+        goal = plus(goal, zero, goal[unknown])
+        for name, other in limits.items():
+            if unknown in other:
+                limits[name] = plus(other, zero, other[unknown])
+    return False
+
+
+def may_tip(pieces):
+    """Whether some small motion lowers their weight, with none sinking into another or the table.
+
+    The program looks for forces that hold them up. There are some just if there's no such motion.
+    """
+    owner = {cube: index for index, piece in enumerate(pieces) for cube in piece}
+    inset, half = (Fraction(1, 100), Fraction(99, 100)), Fraction(1, 2)
+    energy, contacts = {}, collections.defaultdict(set)
+    for (x, y, z), upper in owner.items():
+        energy = plus(energy, rise(upper, x + half, y + half), 1)
+        lower = owner.get((x, y, z - 1)) if z else "table"
+        if lower not in (None, upper):
+            contacts[upper, lower] |= {(x + right, y + back) for right in inset for back in inset}
+    gaps = [
+        plus(rise(upper, *corner), rise(lower, *corner), -1)
+        for (upper, lower), corners in contacts.items()
+        for corner, _ in convex_hull(corners)
+    ]
+    return can_be_negative(energy, {(len(pieces), index): gap for index, gap in enumerate(gaps)})
 
 
 def check_footprint(picture, target):
@@ -213,7 +263,7 @@ def check_finished(sheet, color_of):
 
 def follow_steps(sheet, parts, target):
     """Slides each piece in as the sheet says, and returns the color of each cube that's placed."""
-    built, unused, color_of = frozenset(), dict(parts), {}
+    built, placed, unused, color_of = frozenset(), [], dict(parts), {}
     for number, card in enumerate(with_class(sheet, "step"), 1):
         assert with_class(card, "heading")[0].text == str(number)
         color, shape = unused.pop(with_class(card, "badge")[0].text)
@@ -235,8 +285,9 @@ def follow_steps(sheet, parts, target):
         check_arrow(moving, piece, side, distance)
         check_footprint(moving, target)
         check_footprint(seated, target)
+        placed.append(piece)
         is_warned = "Steady it" in words
-        assert is_warned == may_tip(piece, built), "a warning is wrong or missing"
+        assert is_warned == may_tip(placed), "a warning is wrong or missing"
         SEEN.update([phrase, "warned" if is_warned else "steady"])
         built |= piece
         color_of.update(dict.fromkeys(piece, color))
@@ -406,6 +457,15 @@ for name in "a-hook-for-the-workshop-wall-" * 7, "W" * 255, "木" * 85, "\x01" *
     check(f"--plan {name} -s 1", 13)
 check(f"--plan {'./' * 400}hook.txt -s 1", 13)
 check(f"pyramid -s {2**64 - 1} --max-cuts {2**63 - 1} --time-limit 1000h", 35)
+
+# Each of these has an order in which every piece balances alone, but some fall together.
+for solid, cube_count, seed in ("3x3x3", 27, 128), ("3x3x3", 27, 137), ("stairs", 30, 43):
+    check(f"{solid} -s {seed}", cube_count)
+
+# Tall and overhanging solids are the likeliest to fall.
+for seed in range(6, 26):
+    for solid, cube_count in ("3x2x4", 24), ("chair", 28), ("arch", 32):
+        check(f"{solid} -s {seed}", cube_count)
 
 # A move from behind is rare.
 check("arch -s 5", 32)
