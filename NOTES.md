@@ -22,10 +22,11 @@
 - "Irregular" means that no piece is a plain bar, slab or block, so each has at least three cubes. The
   pieces' sizes are roughly equal.
 - A piece moves along one of the grid's axes, from outside the solid, and the others stay still.
-- Of the possible orders, the one with the fewest pieces that could tip is chosen, and then the one with
-  the fewest moves from the left or from behind, which are harder to see.
-- A step says "Steady it" if its piece's center of mass isn't over what it rests on. Whether the piece's
-  weight could tip the ones below it isn't worked out.
+- A step says "Steady it" if anything that's been built so far could tip when the hands let go. That
+  counts each piece's weight on the ones below it, but not friction or wedging from the side, and the
+  outer hundredth of a face bears nothing.
+- Of the possible orders, the one with the fewest such steps is chosen, and then the one with the fewest
+  moves from the left or from behind, which are harder to see.
 - Pieces are lettered by size and shape, and posed by shape alone, so their cards don't spoil the answer.
 - A count stops at the second way. A count that has begun is always finished, so a run can pass its time
   limit by some seconds.

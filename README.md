@@ -46,7 +46,9 @@ These are about calls that finish. It isn't proved that the program can't panic.
 - That good designs are found and accepted, and that a count other than one is right. The count is
   compared with a plain model on solids of up to 125 cubes, and with the published counts for the Soma
   cube, the diabolical cube, the Slothouber-Graatsma puzzle and pentominoes.
-- That an order is found if there is one, that it's the easiest, and the warning that a piece may tip.
+- That an order is found if there is one, and that it's the easiest.
+- The warning that what's been built may tip. It's worked out in floating point, and compared with an
+  exact model.
 - Reading a size or a plan, that a seed repeats, and that a failed run leaves the old sheet whole.
 - The drawings. test/read_the_sheet.py reads the pieces and steps back from the SVG, follows the steps,
   and counts the ways again with a solver of its own, except for a 5x5x5 cube in 12. It checks the arrows,

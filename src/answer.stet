@@ -1,5 +1,6 @@
 // The drawings of the assembly. They all look from the same place, so the solid never has to move.
 import markup
+import ./balance
 import ./grid { Cube, Direction }
 import ./parts { Label, Part, ink }
 import ./picture { Bounds, Paint, PaintedCube, Picture }
@@ -21,7 +22,7 @@ pub fn frames(design: Puzzle, pieces: [Part]) -> List<Frame> {
     approaching = picture.painted(drawn_back(step, distance), label.paint())
     drawn.push(Frame {
       label,
-      instruction: instruction(step, placed),
+      instruction: instruction(step, design.steps[..index]),
       moving: floor
         .under(picture.cubes(copy earlier + approaching))
         .under(arrow(step, distance, placed)),
@@ -56,9 +57,10 @@ table movement(from: Direction) -> Str {
   :down  => "Raise it from below."
 }
 
-fn instruction(step: Step, placed: [Cube]) -> Text {
-  action = if placed.is_empty() { "Set it on the table." } else { movement(step.from) }
-  if sliding.balances(step.cubes, placed) { "{action}" } else { "{action} Steady it: it may tip." }
+fn instruction(step: Step, earlier: [Step]) -> Text {
+  action = if earlier.is_empty() { "Set it on the table." } else { movement(step.from) }
+  built = sliding.pieces_of(earlier) + [step.cubes]
+  if balance.stands(built) { "{action}" } else { "{action} Steady it: it may tip." }
 }
 
 // Draws the squares on the table that the finished solid will stand on.

@@ -16,8 +16,9 @@ test "each step names its piece and its move, and fades the earlier pieces" {
   expect (svg.count(Label.a.color), svg.count(Label.b.pale), svg.count(Label.b.color)) == (3, 5, 0)
 }
 
-expect instruction(Step { cubes: shape("001 101 201"), from: :up }, shape("000"))
-  == "Lower it from above. Steady it: it may tip."
+expect instruction(Step { cubes: shape("001 101 201"), from: :up }, [
+  Step { cubes: shape("000"), from: :up },
+]) == "Lower it from above. Steady it: it may tip."
 
 test "a step warns if its piece would tip the one below it" {
   post = Step { cubes: shape("000 001 101"), from: :up }

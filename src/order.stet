@@ -1,9 +1,10 @@
 // Finds an order in which pieces can be slid into place, one at a time.
+import ./balance
 import ./grid { Cube, Direction }
 import ./sliding { Step }
 
 // The drawings look from the front right, so a move from the left or the back is harder to read.
-// A piece that has to be held is worse than any number of those.
+// A step after which something has to be held is worse than any number of those.
 const hidden_move_effort = 1
 const tipping_effort = 100
 
@@ -33,13 +34,17 @@ fn add_one_piece(pieces: [List<Cube>], plans: Map<List<Bool>, Plan>) -> Map<List
       from = Direction.all.first_where(side => sliding.can_place(piece, side, placed)) else continue
       var effort = plan.effort
       if from is :left | :back { effort += hidden_move_effort }
-      if not sliding.balances(piece, placed) { effort += tipping_effort }
 
       var now_placed = is_placed
       now_placed[index] = true
       if longer.get(now_placed) is some(rival) and rival.effort <= effort { continue }
       longer[now_placed] = Plan { steps: plan.steps + [Step { cubes: piece, from }], effort }
     }
+  }
+
+  // Whether the pieces stand doesn't depend on their order, so it's worked out once for each set.
+  for _, edit plan in longer {
+    if not balance.stands(sliding.pieces_of(plan.steps)) { plan.effort += tipping_effort }
   }
 
   longer

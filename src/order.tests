@@ -53,11 +53,11 @@ test "an order is found whenever there is one" (owners: [Owner; 12]) {
   }
 }
 
-// Counts the pieces that could tip, and then the moves that are hard to see.
+// Counts the steps after which something could tip, and then the moves that are hard to see.
 fn model_faults(steps: [Step]) -> (Int, Int) {
   var tips = 0
-  for index, step in steps {
-    if not sliding.balances(step.cubes, sliding.placed_by(steps[..index])) { tips += 1 }
+  for count in 1..=steps.size {
+    if not balance.stands(sliding.pieces_of(steps[..count])) { tips += 1 }
   }
 
   (tips, steps.count(step => step.from is :left | :back))
@@ -78,7 +78,7 @@ fn model_fewest_faults(pieces: [List<Cube>], steps: [Step]) -> (Int, Int)? {
   outcomes.min()
 }
 
-test "the order has the fewest pieces that could tip, and then the fewest hidden moves" (
+test "the order has the fewest steps that could tip, and then the fewest hidden moves" (
   owners: [Owner; 12],
 ) {
   set_time_limit(120s)

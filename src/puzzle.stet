@@ -1,7 +1,7 @@
 // A finished design. The only way to get one is to pass every check.
 import ./grid { Cube }
 import ./motions { are_congruent }
-import ./sliding { Step, collides, meets, placed_by }
+import ./sliding { Step, collides, meets, pieces_of, placed_by }
 import ./solid { Solid }
 import ./turns
 import ./ways { Way }
@@ -68,8 +68,6 @@ fn has_twins(steps: [Step]) -> Bool {
 
   false
 }
-
-fn pieces_of(steps: [Step]) -> List<List<Cube>> { steps.map(step => step.cubes) }
 
 pub type Flaw = bad_fill | loose_cubes | plain_piece | twin_pieces | cannot_assemble | several_ways
 

@@ -66,25 +66,7 @@ pub fn can_place(piece: [Cube], from: Direction, placed: [Cube]) -> Bool {
     and (placed.is_empty() or touches(piece, placed))
 }
 
-// Returns whether the piece's center of mass is over its footing. A piece that isn't may still be
-// wedged by its neighbors, so false only means that it could tip.
-pub fn balances(piece: [Cube], placed: [Cube]) -> Bool {
-  // These are relative to the center of mass, and scaled up so that they stay whole numbers.
-  scale = 2 * piece.size
-  center_x = piece.sum(cube => 2 * cube.x + 1)
-  center_y = piece.sum(cube => 2 * cube.y + 1)
-  var corners = List<(Int, Int)>()
-  for cube in piece {
-    if not is_supported(cube, placed) { continue }
-    for (right, back) in [(0, 0), (0, 1), (1, 0), (1, 1)] {
-      corner = ((cube.x + right) * scale - center_x, (cube.y + back) * scale - center_y)
-      if corner != (0, 0) { corners.push_unique(corner) }
-    }
-  }
-
-  // It tips if some line through the center has all of the footing on one side.
-  corners.size > 0 and corners.all(a => corners.any(b => a.0 * b.1 < a.1 * b.0))
-}
-
 // Returns the cubes that these steps put in place.
 pub fn placed_by(steps: [Step]) -> List<Cube> { steps.flat_map(step => copy step.cubes) }
+
+pub fn pieces_of(steps: [Step]) -> List<List<Cube>> { steps.map(step => step.cubes) }

@@ -22,13 +22,3 @@ test "a piece has to rest on something, and touch what's there" {
   expect not can_place(shape("101"), :up, shape("000 001"))
   expect not can_place(shape("200"), :up, shape("000"))
 }
-
-test "a piece balances only if its center is inside its footing" {
-  expect balances(shape("000"), [])
-  expect balances(shape("000 001 101"), [])
-  expect balances(shape("001 101 201"), shape("000 200"))
-  expect not balances(shape("000 001 101 201"), [])
-  expect not balances(shape("001 101"), shape("000"))  // Its center is exactly over the edge.
-  expect not balances(shape("001 101 011 111"), shape("000"))  // This one's is over a corner.
-  expect not balances(shape("001"), [])
-}

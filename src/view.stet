@@ -1,8 +1,8 @@
 // How cubes look from the front right and above. The view isn't isometric, since that would put
 // cubes exactly behind one another.
+import ./balance
 import ./grid { Cube }
 import ./motions
-import ./sliding
 import ./turns { Turn }
 
 // A place in a drawing, where y runs down the page. A cube's edge is about 30 long.
@@ -77,6 +77,6 @@ fn pose_faults(pose: [Cube]) -> List<Int> {
   }
 
   size = grid.extent(pose)
-  tips = if sliding.balances(pose, []) { 0 } else { 1 }
+  tips = if balance.stands([copy pose]) { 0 } else { 1 }
   [never_seen, size.z, tips, pose.sum(cube => cube.z), size.y, seen_once]
 }
