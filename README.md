@@ -37,8 +37,9 @@ These are about calls that finish. It isn't proved that the program can't panic.
 - When the count says one way, it has missed none, for any pieces and any solid of up to 125 cubes.
 - The 24 turns are all the rotations of the grid, and none mirrors or bends a shape.
 - Every place that the count tries for a piece is that piece turned and shifted, and never mirrored.
-  So is the pose that's chosen for its card, and its view from behind. That proof stops at the cubes
-  that are handed over to be drawn.
+  So is the pose that's chosen for its card, and its views from the front and from behind. Each piece
+  is posed for just one card. That proof stops at the cubes that are handed over to be drawn, and leaves
+  out the layer plans and the drawings of the steps.
 - The tests for joined cubes, a plain block, the same shape, touching and a cube in a piece's way each
   miss nothing, and raise no false alarm.
 

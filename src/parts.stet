@@ -40,9 +40,13 @@ pub fn of(design: Puzzle) -> List<Part> {
   claim result.size == design.steps.size
   claim every part in result { is_pose_of(design, part.step, part.pose) }
 
+  // No piece is on two cards, so each has one.
+  claim result.all_distinct(part => part.step)
+
   var poses = List<(Int, List<Cube>, Int)>()
   for index, step in design.steps {
     invariant every entry in poses { is_pose_of(design, entry.2, entry.1) }
+    invariant every at, entry in poses { entry.2 == at }
 
     poses.push((step.cubes.size, view.best_pose(step.cubes), index))
   }
@@ -55,7 +59,11 @@ pub fn of(design: Puzzle) -> List<Part> {
   parts
 }
 
-pub fn Part.front(self) -> Picture { picture.cubes(picture.painted(@pose, @label.paint())) }
+pub fn Part.front(self) -> Picture {
+  claim before picture.painted(shape, _) { shape == @pose }
+
+  picture.cubes(picture.painted(@pose, @label.paint()))
+}
 
 pub fn Part.back(self) -> Picture {
   claim before picture.painted(shape, _) { are_congruent(@pose, shape) }

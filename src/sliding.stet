@@ -67,6 +67,13 @@ pub fn can_place(piece: [Cube], from: Direction, placed: [Cube]) -> Bool {
 }
 
 // Returns the cubes that these steps put in place.
-pub fn placed_by(steps: [Step]) -> List<Cube> { steps.flat_map(step => copy step.cubes) }
+pub fn placed_by(steps: [Step]) -> List<Cube> {
+  // A puzzle's claims are worded with this, so they'd overlook any cube that it left out.
+  claim every cube: Cube {
+    result.has(cube) == any step in steps { step.cubes.has(cube) }
+  }
+
+  steps.flat_map(step => copy step.cubes)
+}
 
 pub fn pieces_of(steps: [Step]) -> List<List<Cube>> { steps.map(step => step.cubes) }
