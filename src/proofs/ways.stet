@@ -141,6 +141,7 @@ proof fn moved_way_still_solves(way: Way, whole: [Cube], pieces: [List<Cube>], m
     prove every cube in whole {
       any part in moved.parts { part.has(cube) }
     } by {
+      // Each cube came from one in the solid, which some part had.
       source = motion.source(whole, whole, cube)
       if way.parts.find_where(each => each.has(source)) is some(index) {
         prove motion.image(way.parts[index], moved.parts[index], source) == cube
@@ -148,6 +149,7 @@ proof fn moved_way_still_solves(way: Way, whole: [Cube], pieces: [List<Cube>], m
     }
   }
 
+  // A cube in two moved parts would have come from one cube in both of the originals.
   prove moved.has_no_overlap() by {
     prove every a in 0..moved.parts.size {
       every b in 0..moved.parts.size {
@@ -285,7 +287,6 @@ proof fn recorded_way_is_a_rotation(way: Way, target: Solid, symmetry: [Int], di
   prove every motion: Motion {
     if target.is_permuted_by(motion, symmetry) { same.is_carried(motion, recorded) }
   } by {
-    unfold cover.maps_to(symmetry, division)
     prove every from, mask in cover.masks {
       every to, image in division {
         if mask.maps_to(symmetry, image) { motion.carries(same.parts[from], recorded.parts[to]) }
