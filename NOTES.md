@@ -6,6 +6,16 @@
   gives that, it's a second way and the cut is rejected. So a design is unique on either reading.
 - **How small is "small", and how many is "a few"?** We take up to 125 cubes, which is 5x5x5, and 2 to
   12 pieces. The time that it takes to count the ways grows very quickly beyond that.
+- **Should a design that needs steadying be recut?** We keep it and warn, since the spec only rejects
+  pieces that can't slide in. About half of all chairs have a warning, and a quarter may tip even when
+  finished, as `chair -s 0` does. Recutting would change what those seeds give, and leave a top-heavy
+  solid with no puzzle.
+- **Should the sheet show the whole solid before the answer?** It shows one view, so a hollow, or a notch
+  at the back of a plan's solid, can't be seen. It could be drawn layer by layer, as the pieces are.
+- **Should `--time-limit` cut a count short?** It doesn't, so a run can pass it, by about 11 seconds for
+  `5x4x4 -p 12 -s 1 --time-limit 1s`. A strict limit would throw away a count that may be nearly done.
+- **Does every sheet have to be readable on paper?** Drawings shrink to fit their cards, so the layers of
+  a piece that sprawls some 20 cubes each way can only be read by zooming in. Its card could grow instead.
 
 ## Rules that must always hold
 1. The pieces fill the solid exactly: no gap, no overlap, and nothing sticks out.
@@ -28,8 +38,7 @@
 - Of the possible orders, the one with the fewest such steps is chosen, and then the one with the fewest
   moves from the left or from behind, which are harder to see.
 - Pieces are lettered by size and shape, and posed by shape alone, so their cards don't spoil the answer.
-- A count stops at the second way. A count that has begun is always finished, so a run can pass its time
-  limit by some seconds.
+- A count stops at the second way.
 - The sheet and a line on standard error give the command that makes the same puzzle again, with a
   plan's name quoted for the shell, and any limit that was raised. A name that can't be printed is
   spelled as in `$'caf\351'`, which needs a shell such as bash or zsh. A long command wraps on
