@@ -94,6 +94,8 @@ pub fn outline_points(cube: Cube) -> List<Point> {
 
 // Draws the cubes from the farthest to the nearest.
 pub fn cubes(items: [PaintedCube]) -> Picture {
+  require items.size > 0
+
   var uses = List<Html>()
   for item in items.sorted_by(each => view.nearness(each.cube)) {
     Point { x, y } = view.project(item.cube)
