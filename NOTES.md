@@ -1,21 +1,7 @@
 # Notes
 
 ## Open questions about the spec
-- **Is a mirror image one of the solid's "symmetries"?** We take the stricter reading: only the
-  solid's rotations are. If the pieces can also build the mirror image of the answer, and no rotation
-  gives that, it's a second way and the cut is rejected. So a design is unique on either reading.
-- **How small is "small", and how many is "a few"?** We take up to 125 cubes, which is 5x5x5, and 2 to
-  12 pieces. The time that it takes to count the ways grows very quickly beyond that.
-- **Should a design that needs steadying be recut?** We keep it and warn, since the spec only rejects
-  pieces that can't slide in. About half of all chairs have a warning, and a quarter may tip even when
-  finished, as `chair -s 0` does. Recutting would change what those seeds give, and leave a top-heavy
-  solid with no puzzle.
-- **Should the sheet show the whole solid before the answer?** It shows one view, so a hollow, or a notch
-  at the back of a plan's solid, can't be seen. It could be drawn layer by layer, as the pieces are.
-- **Should `--time-limit` cut a count short?** It doesn't, so a run can pass it, by about 11 seconds for
-  `5x4x4 -p 12 -s 1 --time-limit 1s`. A strict limit would throw away a count that may be nearly done.
-- **Does every sheet have to be readable on paper?** Drawings shrink to fit their cards, so the layers of
-  a piece that sprawls some 20 cubes each way can only be read by zooming in. Its card could grow instead.
+None.
 
 ## Rules that must always hold
 1. The pieces fill the solid exactly: no gap, no overlap, and nothing sticks out.
@@ -27,18 +13,36 @@
 7. Each piece after the first touches one that's already there.
 8. The pieces are irregular, and no two are the same shape, though two may be mirror images.
 9. The drawings show the very puzzle that was checked, and each stays inside its card.
+10. Unless I allow tipping, the finished puzzle stands on the table when I let go.
+11. The part of the sheet before the answer tells me exactly which cubes the solid has.
+12. A count that was cut short is never taken for "just one way".
 
 ## Other rules
+- Only the solid's rotations are symmetries. If the pieces can also build the mirror image of the answer,
+  and no rotation gives that, it's a second way and the cut is rejected.
+- A solid has up to 125 cubes, and a puzzle has 2 to 12 pieces.
 - "Irregular" means that no piece is a plain bar, slab or block, so each has at least three cubes. The
   pieces' sizes are roughly equal.
 - A piece moves along one of the grid's axes, from outside the solid, and the others stay still.
 - A step says "Steady it" if anything that's been built so far could tip when the hands let go. That
   counts each piece's weight on the ones below it, but not friction or wedging from the side, and the
   outer hundredth of a face bears nothing.
+- A cut whose finished pieces could tip, by that same rule, is rejected and counts toward `--max-cuts`.
+  It's reported as "would tip when finished", after the other reasons, only if it has no other fault. A
+  run that gives up after such a cut suggests `--allow-tipping`.
+- A solid that would tip even as one piece is refused as top-heavy, after every other refusal.
+  `--allow-tipping` turns off both this and the rejection, and comes last in the reported command.
 - Of the possible orders, the one with the fewest such steps is chosen, and then the one with the fewest
   moves from the left or from behind, which are harder to see.
 - Pieces are lettered by size and shape, and posed by shape alone, so their cards don't spoil the answer.
+- A sprawling piece shrinks to fit its card.
+- Unless the solid is a plain block, its layers are drawn ahead of the pieces, in its one wood color and
+  facing as in the steps. They run left to right from the base up, in as many rows as they need. They
+  shrink only if a single layer is wider than the page, which is over 64 cubes.
 - A count stops at the second way.
+- The search stops within a second after `--time-limit`, even in its first cut, so `0s` finds nothing. A
+  cut whose checks weren't finished isn't in the number of cuts or under any reason. The limit decides
+  whether a seed's puzzle is found, and never which one it is.
 - The sheet and a line on standard error give the command that makes the same puzzle again, with a
   plan's name quoted for the shell, and any limit that was raised. A name that can't be printed is
   spelled as in `$'caf\351'`, which needs a shell such as bash or zsh. A long command wraps on
