@@ -8,9 +8,14 @@ import ./solid { Solid }
 pub type PieceCount = Int where 2 <= it <= 12
 
 // Why the cuts so far were thrown away.
-pub data Rejected { dead_ends: Int = 0, no_order: Int = 0, several_ways: Int = 0 }
+pub data Rejected {
+  dead_ends: Int = 0,
+  no_order: Int = 0,
+  several_ways: Int = 0,
+  would_tip: Int = 0,
+}
 
-pub fn Rejected.total(self) -> Int { @dead_ends + @no_order + @several_ways }
+pub fn Rejected.total(self) -> Int { @dead_ends + @no_order + @several_ways + @would_tip }
 
 pub data Design { puzzle: Puzzle, rejected: Rejected }
 
@@ -28,6 +33,7 @@ pub fn design(
   target: Solid,
   piece_count: PieceCount,
   seed: u64,
+  allow_tipping: Bool = false,
   may_cut: fn(Rejected) -> Bool,
 ) -> Design {
   claim if succeeds { result.puzzle.target == target }
@@ -49,6 +55,12 @@ pub fn design(
     accepted = Puzzle(target, steps) catch flaw {
       if flaw != :several_ways { panic("the cut or its order is wrong: {flaw}") }
       rejected.several_ways += 1
+      continue
+    }
+
+    // This comes last, so that it only counts the cuts that allowing tipping would let through.
+    if not allow_tipping and not accepted.stands() {
+      rejected.would_tip += 1
       continue
     }
 

@@ -53,6 +53,22 @@ test "it gives up when no cut has just one way" {
   panic("it found a design")
 }
 
+fn design_chair(seed: u64, allow_tipping: Bool) -> Design {
+  design(solid.parse("chair"), 5, seed, allow_tipping, _ => true)
+}
+
+test "a seed is recut only if its finished puzzle would tip" {
+  seed = u64(each(0..40))
+  first = design_chair(seed, allow_tipping: true)
+  steady = design_chair(seed, allow_tipping: false)
+  expect steady.puzzle.stands() and first.rejected.would_tip == 0
+  if first.puzzle.stands() {
+    expect steady == first
+  } else {
+    expect steady.rejected.would_tip > 0 and steady.rejected.total() > first.rejected.total()
+  }
+}
+
 expect design_block("2x2x2", 3, 1) fails Failure.too_few_cubes
 expect ["1x1x1", "3x3x3", "4x4x4"].map(size => usual_piece_count(solid.parse(size))) == [2, 5, 8]
 

@@ -22,6 +22,7 @@ data Options {
   out: cli.File?,  // save the SVG here, instead of printing it
   max_cuts: CutCount = usual_max_cuts,  // give up after this many cuts
   time_limit: Duration = usual_time_limit,  // start no new cut after this long
+  allow_tipping: Bool,  // accept a puzzle that may tip when it's finished
 } where solid is none or plan is none, "give a SOLID or a --plan, but not both"
 
 Options is cli.Cli {
@@ -32,7 +33,7 @@ type Failure = no_puzzle(Text) | bad_request(Text) | write_failed(Text)
 
 fn search(options: Options, target: Solid, piece_count: PieceCount, seed: u64) -> Design {
   started = Clock.monotonic()
-  designer.design(target, piece_count, seed, rejected => {
+  designer.design(target, piece_count, seed, options.allow_tipping, rejected => {
     cuts = rejected.total()
     cuts == 0 or (cuts < options.max_cuts and Clock.monotonic() - started < options.time_limit)
   }) catch e {
@@ -40,14 +41,17 @@ fn search(options: Options, target: Solid, piece_count: PieceCount, seed: u64) -
       :too_few_cubes => Failure.bad_request(
         "{piece_count} pieces need at least {piece_count * cutter.min_piece_cubes} cubes, and the solid has {target.cubes.size}"
       )
-      :gave_up(rejected) => {
-        limit = if rejected.total() == options.max_cuts { "--max-cuts" } else { "--time-limit" }
-        Failure.no_puzzle(
-          "found no puzzle in {rejected.total().with_noun("cut", "cuts")} ({describe(rejected)}). Try another number of pieces, or a higher {limit}"
-        )
-      }
+      :gave_up(rejected) => Failure.no_puzzle(
+        "found no puzzle in {rejected.total().with_noun("cut", "cuts")} ({describe(rejected)}). {advice(options, rejected)}"
+      )
     }
   }
+}
+
+fn advice(options: Options, rejected: Rejected) -> Text {
+  tipping = if rejected.would_tip > 0 { "--allow-tipping, " } else { "" }
+  limit = if rejected.total() == options.max_cuts { "--max-cuts" } else { "--time-limit" }
+  "Try {tipping}another number of pieces, or a higher {limit}"
 }
 
 fn describe(rejected: Rejected) -> Text {
@@ -55,6 +59,7 @@ fn describe(rejected: Rejected) -> Text {
     (rejected.dead_ends, "couldn't be carved into different irregular pieces of about one size"),
     (rejected.no_order, "couldn't be slid together"),
     (rejected.several_ways, "fit in several ways"),
+    (rejected.would_tip, "would tip when finished"),
   ]
 
   reasons
@@ -123,7 +128,8 @@ fn run(options: Options) {
   seed = options.seed else u64(Random.below(1_000_000))
   Design { puzzle, rejected } = search(options, target, piece_count, seed)
 
-  recipe = "{target_name} --pieces {piece_count} --seed {seed}{raised_limits(options)}"
+  var recipe = "{target_name} --pieces {piece_count} --seed {seed}{raised_limits(options)}"
+  if options.allow_tipping { recipe += " --allow-tipping" }
   svg = sheet.draw(puzzle, "cubecut {recipe}")
   io.save_or_print(options.out?.path(), add => add(svg)) catch e {
     fail Failure.write_failed("{e}")

@@ -125,3 +125,41 @@ test "a plan can have a million bytes, and no more" with scenarios {
     expect run_command("--plan over -s 1") == failure(2, "\"over\": it's too large")
   })
 }
+
+test "it recuts a puzzle that would tip when finished, and keeps one that stands" with scenarios {
+  with_tool(() => {
+    expect run_command("chair -s 0 -o puzzle.svg") == CommandResult {
+      stderr: "cubecut chair --pieces 5 --seed 0: cut 3 fits in just one way (before it, 1 fit in several ways, 1 would tip when finished)\n",
+    }
+
+    expect run_command("chair -s 2 -o puzzle.svg") == CommandResult {
+      stderr: "cubecut chair --pieces 5 --seed 2: cut 3 fits in just one way (before it, 1 couldn't be carved into different irregular pieces of about one size, 1 couldn't be slid together)\n",
+    }
+  })
+}
+
+test "--allow-tipping keeps a puzzle that tips, and ends the reported command" with scenarios {
+  limits = each("", " --max-cuts 30000 --time-limit 90s")
+  with_tool(() => {
+    recipe = "cubecut chair --pieces 5 --seed 0{limits} --allow-tipping"
+    expect run_command("chair --allow-tipping -s 0{limits} -o puzzle.svg") == CommandResult {
+      stderr: "{recipe}: cut 2 fits in just one way (before it, 1 fit in several ways)\n",
+    }
+
+    expect read_file("puzzle.svg") is some(svg) and svg.contains(">{recipe}<")
+  })
+}
+
+test "a cut that tips counts toward --max-cuts, and giving up then suggests --allow-tipping"
+    with scenarios {
+  with_tool(() => {
+    hint = "Try --allow-tipping, another number of pieces, or a higher --max-cuts"
+    write_file("bench.txt", "....\n#..#\n\n####\n#.##\n")
+    expect run_command("--plan bench.txt -s 1 --max-cuts 200")
+      == failure(1, "found no puzzle in 200 cuts (200 would tip when finished). {hint}")
+
+    reasons = "1 fit in several ways, 1 would tip when finished"
+    expect run_command("chair -s 0 --max-cuts 2")
+      == failure(1, "found no puzzle in 2 cuts ({reasons}). {hint}")
+  })
+}

@@ -1,4 +1,5 @@
 // A finished design. The only way to get one is to pass every check.
+import ./balance
 import ./grid { Cube }
 import ./motions { are_congruent }
 import ./sliding { Step, collides, meets, pieces_of, placed_by }
@@ -101,3 +102,6 @@ pub fn Puzzle.new(target: Solid, steps: [Step]) -> Puzzle {
   if has_twins(steps) { fail Flaw.twin_pieces }
   Puzzle { target, steps }
 }
+
+// Returns whether the finished puzzle stays up when the hands let go.
+pub fn Puzzle.stands(self) -> Bool { balance.stands(pieces_of(@steps)) }

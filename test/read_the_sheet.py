@@ -220,6 +220,7 @@ def can_be_negative(goal, limits):
     return False
 
 
+@functools.lru_cache(maxsize=None)
 def may_tip(pieces):
     """Whether some small motion lowers their weight, with none sinking into another or the table.
 
@@ -262,8 +263,8 @@ def check_finished(sheet, color_of):
 
 
 def follow_steps(sheet, parts, target):
-    """Slides each piece in as the sheet says, and returns the color of each cube that's placed."""
-    built, placed, unused, color_of = frozenset(), [], dict(parts), {}
+    """Slides each piece in as the sheet says. Returns the pieces in order, and each cube's color."""
+    built, placed, unused, color_of = frozenset(), (), dict(parts), {}
     for number, card in enumerate(with_class(sheet, "step"), 1):
         assert with_class(card, "heading")[0].text == str(number)
         color, shape = unused.pop(with_class(card, "badge")[0].text)
@@ -285,7 +286,7 @@ def follow_steps(sheet, parts, target):
         check_arrow(moving, piece, side, distance)
         check_footprint(moving, target)
         check_footprint(seated, target)
-        placed.append(piece)
+        placed += (piece,)
         is_warned = "Steady it" in words
         assert is_warned == may_tip(placed), "a warning is wrong or missing"
         SEEN.update([phrase, "warned" if is_warned else "steady"])
@@ -293,7 +294,7 @@ def follow_steps(sheet, parts, target):
         color_of.update(dict.fromkeys(piece, color))
 
     assert not unused
-    return color_of
+    return placed, color_of
 
 
 def cube_corners(sheet):
@@ -421,6 +422,7 @@ def count_ways(target, shapes):
 
 
 def check(arguments, cube_count, recount=True):
+    """Returns the pieces, each in its place in the answer."""
     print(arguments, flush=True)
     svg = subprocess.check_output([os.environ["PROGRAM"], *arguments.split()])
     sheet = ElementTree.fromstring(svg)
@@ -430,16 +432,27 @@ def check(arguments, cube_count, recount=True):
     assert len(target) == cube_count == sum(map(len, shapes))
     assert list(parts) == list("ABCDEFGHIJKL"[:len(shapes)]) and shapes == sorted(shapes, key=len)
     assert not any(a in orientations(b) for a, b in itertools.combinations(shapes, 2)), "twins"
-    color_of = follow_steps(sheet, parts, target)
+    pieces, color_of = follow_steps(sheet, parts, target)
     assert set(color_of) == target
+    assert "--allow-tipping" in arguments or not may_tip(pieces), "the finished puzzle may tip"
     check_finished(sheet, color_of)
     check_layout(sheet)
     for picture in with_class(sheet, "picture"):
         check_painting_order(picture)
     if recount:
         assert count_ways(target, shapes) == 1
+    return pieces
 
 
+def check_both_ways(arguments, cube_count):
+    """Allowing tipping changes a seed's puzzle just if that puzzle tips."""
+    first = check(f"{arguments} --allow-tipping", cube_count)
+    tips = may_tip(first)
+    assert (check(arguments, cube_count, recount=tips) != first) == tips
+    SEEN.update(["recut" if tips else "kept"])
+
+
+# The hook stands as one piece, but the puzzles that are cut from it tip.
 with open("hook.txt", "w") as plan:
     plan.write("###\n###\n\n#..\n#..\n\n###\n##.\n")
 
@@ -447,25 +460,25 @@ for seed in range(5):
     for solid, cube_count in [
         ("2x2x2", 8), ("3x3x3", 27), ("3x3x3 -p 6", 27), ("6x5x1", 30), ("4x3x2", 24),
         ("pyramid", 35), ("stairs", 30), ("chair", 28), ("arch", 32), ("well", 36),
-        ("--plan hook.txt", 13),
+        ("--plan hook.txt --allow-tipping", 13),
     ]:
         check(f"{solid} -s {seed}", cube_count)
 
 # Commands that are too long for one line, with narrow, wide and spelled-out characters.
 for name in "a-hook-for-the-workshop-wall-" * 7, "W" * 255, "木" * 85, "\x01" * 255:
     os.link("hook.txt", name)
-    check(f"--plan {name} -s 1", 13)
-check(f"--plan {'./' * 400}hook.txt -s 1", 13)
+    check(f"--plan {name} -s 1 --allow-tipping", 13)
+check(f"--plan {'./' * 400}hook.txt -s 1 --allow-tipping", 13)
 check(f"pyramid -s {2**64 - 1} --max-cuts {2**63 - 1} --time-limit 1000h", 35)
 
 # Each of these has an order in which every piece balances alone, but some fall together.
 for solid, cube_count, seed in ("3x3x3", 27, 128), ("3x3x3", 27, 137), ("stairs", 30, 43):
-    check(f"{solid} -s {seed}", cube_count)
+    check_both_ways(f"{solid} -s {seed}", cube_count)
 
 # Tall and overhanging solids are the likeliest to fall.
 for seed in range(6, 26):
     for solid, cube_count in ("3x2x4", 24), ("chair", 28), ("arch", 32):
-        check(f"{solid} -s {seed}", cube_count)
+        check_both_ways(f"{solid} -s {seed}", cube_count)
 
 # A move from behind is rare.
 check("arch -s 5", 32)
@@ -482,4 +495,4 @@ for sides in (62, 2, 1), (31, 2, 2), (11, 11, 1):
         check(f"{'x'.join(map(str, size))} -p 2 -s 1", math.prod(size))
 
 print(dict(SEEN))
-assert set(SEEN) == {*SIDES, "warned", "steady"}
+assert set(SEEN) == {*SIDES, "warned", "steady", "recut", "kept"}
