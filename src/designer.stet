@@ -1,5 +1,6 @@
 // Cuts and recuts a solid until the cut makes a puzzle.
 import random
+import ./balance
 import ./cutter
 import ./order
 import ./puzzle { Puzzle }
@@ -19,7 +20,7 @@ pub fn Rejected.total(self) -> Int { @dead_ends + @no_order + @several_ways + @w
 
 pub data Design { puzzle: Puzzle, rejected: Rejected }
 
-pub type Failure = too_few_cubes | gave_up(Rejected)
+pub type Failure = too_few_cubes | top_heavy | gave_up(Rejected)
 
 // With about this many pieces, a cut with only one way is neither trivial nor rare.
 pub fn usual_piece_count(target: Solid) -> PieceCount {
@@ -39,6 +40,7 @@ pub fn design(
   claim if succeeds { result.puzzle.target == target }
 
   if piece_count * cutter.min_piece_cubes > target.cubes.size { fail Failure.too_few_cubes }
+  if not allow_tipping and not balance.stands([target.cubes]) { fail Failure.top_heavy }
 
   var rng = random.new(seed), rejected = Rejected {}
   while may_cut(rejected) {

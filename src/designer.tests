@@ -1,4 +1,5 @@
 import ./grid { Cube }
+import ./samples { shape }
 import ./sliding
 
 fn design_block(size: Str, piece_count: PieceCount, seed: u64) -> Design {
@@ -67,6 +68,11 @@ test "a seed is recut only if its finished puzzle would tip" {
   } else {
     expect steady.rejected.would_tip > 0 and steady.rejected.total() > first.rejected.total()
   }
+}
+
+test "a solid whose center is over or past the edge of its base is refused before any cut" {
+  target = Solid(shape(each("000 001 002 101 102 201", "000 001 011 021 031 032")))
+  expect design(target, 2, 1, _ => panic("it began to cut")) fails Failure.top_heavy
 }
 
 expect design_block("2x2x2", 3, 1) fails Failure.too_few_cubes

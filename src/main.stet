@@ -22,7 +22,7 @@ data Options {
   out: cli.File?,  // save the SVG here, instead of printing it
   max_cuts: CutCount = usual_max_cuts,  // give up after this many cuts
   time_limit: Duration = usual_time_limit,  // start no new cut after this long
-  allow_tipping: Bool,  // accept a puzzle that may tip when it's finished
+  allow_tipping: Bool,  // accept a top-heavy solid, or a puzzle that may tip when it's finished
 } where solid is none or plan is none, "give a SOLID or a --plan, but not both"
 
 Options is cli.Cli {
@@ -40,6 +40,9 @@ fn search(options: Options, target: Solid, piece_count: PieceCount, seed: u64) -
     fail match e {
       :too_few_cubes => Failure.bad_request(
         "{piece_count} pieces need at least {piece_count * cutter.min_piece_cubes} cubes, and the solid has {target.cubes.size}"
+      )
+      :top_heavy => Failure.bad_request(
+        "the solid is top-heavy, and would tip even if it were glued into one piece. To cut it anyway, add --allow-tipping"
       )
       :gave_up(rejected) => Failure.no_puzzle(
         "found no puzzle in {rejected.total().with_noun("cut", "cuts")} ({describe(rejected)}). {advice(options, rejected)}"

@@ -163,3 +163,23 @@ test "a cut that tips counts toward --max-cuts, and giving up then suggests --al
       == failure(1, "found no puzzle in 2 cuts ({reasons}). {hint}")
   })
 }
+
+test "a top-heavy solid is refused, after any other fault, unless tipping is allowed"
+    with scenarios {
+  with_tool(() => {
+    write_file("shelf.txt", "#...\n#...\n\n####\n####\n\n####\n####\n")
+    why = "the solid is top-heavy, and would tip even if it were glued into one piece"
+    expect run_command("--plan shelf.txt -s 1")
+      == failure(2, "{why}. To cut it anyway, add --allow-tipping")
+    expect run_command("--plan shelf.txt -p 7")
+      == failure(2, "7 pieces need at least 21 cubes, and the solid has 18")
+    expect run_command("--plan shelf.txt -o shelf.txt")
+      == failure(2, "--out would overwrite the plan")
+
+    allowed = run_command("--plan shelf.txt -s 1 --allow-tipping -o puzzle.svg")
+    expect allowed.exit_code == 0 and allowed.stdout == ""
+    expect allowed.stderr.contains(
+      "--pieces 4 --seed 1 --allow-tipping: cut 10 fits in just one way"
+    )
+  })
+}
