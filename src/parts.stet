@@ -1,8 +1,8 @@
 // The drawings that a woodworker glues the pieces from.
-import markup
 import ./grid { Cube }
+import ./layers
 import ./motions { are_congruent }
-import ./picture { Bounds, Paint, Picture }
+import ./picture { Paint, Picture }
 import ./puzzle { Puzzle }
 import ./view
 
@@ -71,40 +71,6 @@ pub fn Part.back(self) -> Picture {
   picture.cubes(picture.painted(view.about_face.shape(@pose), @label.paint()))
 }
 
-const cell = 15
-const layer_gap = 16
-
-// Draws each layer from above, with the bottom one on the left. This shows every cube, even one
-// that's hidden from both sides.
 pub fn Part.plan(self) -> Picture {
-  size = grid.extent(@pose)
-  width = size.x * cell
-  depth = size.y * cell
-  var layers = List<Html>()
-  for z in 0..size.z {
-    var squares = List<Html>()
-    for spot in grid.block(size.x, size.y, 1) {
-      if not @pose.has(Cube { ..spot, z }) { squares.push(square(spot, size, "none", "#ddd5c9")) }
-    }
-
-    for cube in @pose {
-      if cube.z == z { squares.push(square(cube, size, @label.color, ink)) }
-    }
-
-    name = if size.z == 1 { "plan" } else if z == 0 { "base" } else { "+{z}" }
-    layers.push("""
-      <g class='layer' transform='translate({z * (width + layer_gap)} 0)'>{squares}
-      <text class='hint' x='{width / 2}' y='{depth + 14}'>{name}</text></g>
-      """)
-  }
-
-  right = size.z * (width + layer_gap) - layer_gap
-  Picture { svg: "{layers}", bounds: Bounds { left: 0, top: 0, right, bottom: depth + 16 } }
-}
-
-// The front of the piece is toward the bottom of the page.
-fn square(spot: Cube, size: Cube, fill: Str, edge: Str) -> Html {
-  x = spot.x * cell
-  y = (size.y - 1 - spot.y) * cell
-  "<rect x='{x}' y='{y}' width='{cell}' height='{cell}' fill='{fill}' stroke='{edge}'/>"
+  layers.draw(@pose, @label.paint(), per_row: grid.extent(@pose).z)
 }

@@ -1,0 +1,5 @@
+test "layers go on in a new row when one is full" {
+  drawn = draw(grid.block(2, 1, 3), Paint { fill: "tan", edge: "brown" }, per_row: 2)
+  expect drawn.svg.text().contains("translate({each("0 0", "46 0", "0 47")})")
+  expect drawn.bounds == Bounds { left: 0, top: 0, right: 76, bottom: 78 }
+}
