@@ -38,7 +38,7 @@ None.
 - A sprawling piece shrinks to fit its card.
 - Unless the solid is a plain block, its layers are drawn ahead of the pieces, in its one wood color and
   facing as in the steps. They run left to right from the base up, in as many rows as they need. They
-  shrink only if a single layer is wider than the page, which is over 64 cubes.
+  shrink only if a single layer is too wide for the page, at over 62 cubes.
 - A count stops at the second way.
 - The search stops within a second after `--time-limit`, even in its first cut, so `0s` finds nothing. A
   cut whose checks weren't finished isn't in the number of cuts or under any reason. The limit decides

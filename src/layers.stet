@@ -28,6 +28,13 @@ pub fn draw(shape: [Cube], paint: Paint, per_row: Int) -> Picture {
   Picture { svg: "{layers}", bounds: Bounds { left: 0, top: 0, right, bottom } }
 }
 
+// Returns how many of the shape's layers fit side by side. One that's too wide gets its own row.
+pub fn per_row_within(shape: [Cube], width: Int) -> Int {
+  require shape.size > 0
+
+  max((width + layer_gap) / (grid.extent(shape).x * cell + layer_gap), 1)
+}
+
 fn layer(shape: [Cube], z: Int, paint: Paint) -> Html {
   size = grid.extent(shape)
   var squares = List<Html>()

@@ -3,3 +3,5 @@ test "layers go on in a new row when one is full" {
   expect drawn.svg.text().contains("translate({each("0 0", "46 0", "0 47")})")
   expect drawn.bounds == Bounds { left: 0, top: 0, right: 76, bottom: 78 }
 }
+
+expect [29, 30, 75, 76].map(width => per_row_within(grid.block(2, 1, 3), width)) == [1, 1, 1, 2]

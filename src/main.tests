@@ -117,6 +117,27 @@ test "it reads a solid from a plan, and never overwrites the plan" with scenario
   })
 }
 
+test "the solid's layers come before the pieces, unless it's a plain block" with scenarios {
+  with_tool(() => {
+    full = "###\n###\n###\n"
+    write_file("hollow.txt", "{full}\n###\n#.#\n###\n\n{full}")
+    made = run_command("--plan hollow.txt -s 1")
+    expect made.exit_code == 0
+    expect made.stderr.starts_with(
+      "cubecut --plan hollow.txt --pieces 5 --seed 1: cut 2 fits in just one way"
+    )
+    expect layers_before_pieces(made.stdout) == 3
+
+    write_file("block.txt", "{full}\n{full}\n{full}")
+    expect layers_before_pieces(run_command("{each("3x3x3", "--plan block.txt")} -s 1").stdout) == 0
+  })
+}
+
+fn layers_before_pieces(svg: Str) -> Int {
+  (top, some(_)) = svg.cut_text(">The pieces<") else panic("a sheet has pieces")
+  top.count("class='layer'")
+}
+
 test "a plan can have a million bytes, and no more" with scenarios {
   with_tool(() => {
     write_file("full", "##\n##\n\n##\n##".pad_end(1_000_000))

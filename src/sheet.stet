@@ -2,7 +2,8 @@
 import markup
 import unicode
 import ./answer
-import ./grid
+import ./grid { Cube }
+import ./layers
 import ./parts { Label, Part }
 import ./picture { Paint }
 import ./puzzle { Puzzle }
@@ -18,6 +19,7 @@ const part_card_height = 310
 const step_columns = 2
 const recipe_columns = 88  // This many characters fit to the left of the solid.
 const recipe_line_height = 18
+const wood = Paint { fill: "#dfb782", edge: "#6b4e2c" }
 
 const style: Html = """
   <style>
@@ -38,8 +40,12 @@ data Section { svg: Html, height: Int }
 // `recipe` says how to get this puzzle again.
 pub fn draw(design: Puzzle, recipe: Str) -> Text {
   pieces = parts.of(design)
+  var sections: List<Section> = [header(design, recipe)]
+  if not grid.is_block(design.target.cubes) { sections.push(solid_card(design.target.cubes)) }
+  sections += [part_cards(pieces), step_cards(design, pieces)]
+
   var body = List<Html>(), height = 0
-  for section in [header(design, recipe), part_cards(pieces), step_cards(design, pieces)] {
+  for section in sections {
     body.push("<g transform='translate({margin} {height})'>\n{section.svg}</g>\n")
     height += section.height
   }
@@ -71,7 +77,6 @@ fn recipe_lines(recipe: Str) -> List<Text> {
 }
 
 fn header(design: Puzzle, recipe: Str) -> Section {
-  wood = Paint { fill: "#dfb782", edge: "#6b4e2c" }
   target = picture.cubes(picture.painted(design.target.cubes, wood))
   var lines = List<Html>()
   for index, line in recipe_lines(recipe) {
@@ -113,6 +118,20 @@ fn card_grid(heading: Str, note: Str, cards: [Html], columns: Int, card_height: 
     svg,
     height: heading_height + cards.size.ceil_div(columns) * (card_height + gutter) + 20,
   }
+}
+
+// The header's one view would hide a hollow, or a notch at the back.
+fn solid_card(target: [Cube]) -> Section {
+  width = card_width(1)
+  room = width - 28
+  plan = layers.draw(target, wood, layers.per_row_within(target, room))
+
+  // The card is as tall as it needs to be, so only a layer that's too wide for it has to shrink.
+  percent = picture.percent_to_fit([plan], room, plan.bounds.height())
+  height = plan.bounds.height() * percent / 100 + 40
+  card: Html = "<g class='solid'>{plan.centered(width / 2, height / 2, percent)}</g>"
+  note = "It's shown layer by layer from above, with its front toward you. A blank square is a gap."
+  card_grid("The solid", note, [card], 1, height)
 }
 
 fn badge(label: Label, x: Int) -> Html {

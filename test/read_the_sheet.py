@@ -148,6 +148,37 @@ def read_part(card):
     return with_class(card, "badge")[0].text, (color, cubes)
 
 
+def check_solid_layers(sheet, target):
+    """Unless the solid is a plain block, its layers show just its cubes, ahead of the pieces."""
+    width, depth, height = (max(axis) + 1 for axis in zip(*target))
+    header, *sections = sheet.findall("{*}g")
+    headings = [section.find("{*}text").text for section in sections]
+    if len(target) == width * depth * height:
+        assert headings == ["The pieces", "The answer"]
+        return
+    assert headings == ["The solid", "The pieces", "The answer"]
+
+    [wood] = {use.get("fill") for use in header.findall(".//{*}use")}
+    [plan] = with_class(sections[0], "picture")
+    labels = ["plan"] if height == 1 else ["base", *(f"+{z}" for z in range(1, height))]
+    assert [layer.find("{*}text").text for layer in plan] == labels
+    drawn = [
+        ((int(square.get("x")) / 15, depth - 1 - int(square.get("y")) / 15, z), square.get("fill"))
+        for z, layer in enumerate(plan)
+        for square in layer.findall("{*}rect")
+    ]
+    assert sorted(drawn) == [
+        (spot, wood if spot in target else "none")
+        for spot in itertools.product(range(width), range(depth), range(height))
+    ], "the layers show some other solid"
+
+    assert numbers(plan.get("transform"))[-1] == 1 or width > 62, "the layers have shrunk"
+    boxes = [box(transformed(marks(layer, None, read_styles(sheet)), plan)) for layer in plan]
+    assert boxes == sorted(boxes, key=lambda spans: spans[::-1]), "the layers are out of order"
+    [frame] = with_class(sections[0], "card")
+    check_packed(boxes, box(marks(frame, None, None)), "a layer")
+
+
 def check_arrow(picture, piece, side, distance):
     """The arrow runs along a leading cube's path, from just ahead of it to where it stops."""
     [arrow] = with_class(picture, "arrow")
@@ -435,6 +466,7 @@ def check(arguments, cube_count, recount=True):
     pieces, color_of = follow_steps(sheet, parts, target)
     assert set(color_of) == target
     assert "--allow-tipping" in arguments or not may_tip(pieces), "the finished puzzle may tip"
+    check_solid_layers(sheet, target)
     check_finished(sheet, color_of)
     check_layout(sheet)
     for picture in with_class(sheet, "picture"):
@@ -493,6 +525,23 @@ check("5x5x5 -p 12 -s 1", 125, recount=False)
 for sides in (62, 2, 1), (31, 2, 2), (11, 11, 1):
     for size in sorted(set(itertools.permutations(sides))):
         check(f"{'x'.join(map(str, size))} -p 2 -s 1", math.prod(size))
+
+# Solids whose layers are hidden in one view, or hard to lay out, and a block in a margin of gaps.
+for name, layers in {
+    "hollow": ["### ### ###", "### #.# ###", "### ### ###"],
+    "notch": [".### #### ####", "#### #### ####"],
+    "tray": ["####. ##### ##### .####"],
+    "tower": ["## ##"] * 30 + ["## #."],
+    "mast": ["# #"] + ["# ."] * 121 + ["# #"],
+    "wall": ["#" * 62, "#" * 61],
+    "beam": ["#" * 122, "##" + "." * 119 + "#"],
+    "pier": ["# " * 122, "# # " + ". " * 119 + "#"],
+    "block": ["... ... ...", "... .## .##", "... .## .##"],
+}.items():
+    text = "\n\n".join("\n".join(layer.split()) for layer in layers)
+    with open(name, "w") as plan:
+        plan.write(text)
+    check(f"--plan {name} -p 2 -s 1", text.count("#"))
 
 print(dict(SEEN))
 assert set(SEEN) == {*SIDES, "warned", "steady", "recut", "kept"}
