@@ -235,14 +235,20 @@ def plus(terms, others, times):
 
 def can_be_negative(goal, limits):
     """Whether some unknowns >= 0 make the goal < 0 and each limit >= 0. This is exact."""
-    while falling := [name for name, factor in goal.items() if factor < 0]:
+    # With some slack in each limit, the question is whether the goal can fall without end. That's
+    # the same question, but has far fewer ties to wander among.
+    limits = {name: limits[name] | {"slack": index} for index, name in enumerate(limits, 1)}
+    while falling := [name for name, factor in goal.items() if factor < 0 and name != "slack"]:
         unknown = min(falling)
         blocking = [name for name, limit in limits.items() if limit.get(unknown, 0) < 0]
         if not blocking:
             return True
+        _, tightest = min(
+            (limits[name].get("slack", 0) / -limits[name][unknown], name) for name in blocking
+        )
         # The limit's own value takes over as an unknown.
-        limit = limits.pop(min(blocking))
-        zero = plus({}, limit | {min(blocking): -1}, -1 / limit[unknown])
+        limit = limits.pop(tightest)
+        zero = plus({}, limit | {tightest: -1}, -1 / limit[unknown])
         limits[unknown] = {unknown: 1}
         goal = plus(goal, zero, goal[unknown])
         for name, other in limits.items():
