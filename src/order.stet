@@ -1,5 +1,6 @@
 // Finds an order in which pieces can be slid into place, one at a time.
 import ./balance
+import ./checkpoints
 import ./grid { Cube, Direction }
 import ./sliding { Step }
 
@@ -12,20 +13,28 @@ data Plan { steps: List<Step>, effort: Int }
 
 // Returns the easiest order, or none if there's no order that hands can follow. Each piece is given
 // in its final place.
-pub fn find(pieces: [List<Cube>]) -> List<Step>? {
+pub fn find<E>(
+  pieces: [List<Cube>],
+  checkpoint: fn() fails E = checkpoints.never_stop,
+) -> List<Step>? {
   // Whether a piece can go in depends on which others are there, and not on their order. So each
   // round keeps only the easiest plan for each set of pieces.
   var plans = Map<List<Bool>, Plan>()
   plans[List.filled(pieces.size, false)] = Plan { steps: [], effort: 0 }
-  for _ in 0..pieces.size { plans = add_one_piece(pieces, plans) }
+  for _ in 0..pieces.size { plans = add_one_piece(pieces, plans, checkpoint) }
 
   complete = try plans.get(List.filled(pieces.size, true))
   complete.steps
 }
 
-fn add_one_piece(pieces: [List<Cube>], plans: Map<List<Bool>, Plan>) -> Map<List<Bool>, Plan> {
+fn add_one_piece<E>(
+  pieces: [List<Cube>],
+  plans: Map<List<Bool>, Plan>,
+  checkpoint: fn() fails E,
+) -> Map<List<Bool>, Plan> {
   var longer = Map<List<Bool>, Plan>()
   for is_placed, plan in plans {
+    checkpoint()
     placed = sliding.placed_by(plan.steps)
     for index, piece in pieces {
       if is_placed[index] { continue }
@@ -44,6 +53,7 @@ fn add_one_piece(pieces: [List<Cube>], plans: Map<List<Bool>, Plan>) -> Map<List
 
   // Whether the pieces stand doesn't depend on their order, so it's worked out once for each set.
   for _, edit plan in longer {
+    checkpoint()
     if not balance.stands(sliding.pieces_of(plan.steps)) { plan.effort += tipping_effort }
   }
 

@@ -28,6 +28,12 @@ test "a prop goes in before the piece that would tip without it" {
   expect steps[0].cubes == shape("200")
 }
 
+type Stopped {}
+
+test "the search for an order can be stopped" {
+  expect find(shapes("002, 000, 001"), () => fail Stopped {}) fails Stopped {}
+}
+
 // Tries every order and every direction.
 fn model_has_order(pieces: [List<Cube>], placed: [Cube]) -> Bool {
   pieces.is_empty() or pieces.any(piece => {

@@ -1,5 +1,6 @@
 // A finished design. The only way to get one is to pass every check.
 import ./balance
+import ./checkpoints
 import ./grid { Cube }
 import ./motions { are_congruent }
 import ./sliding { Step, collides, meets, pieces_of, placed_by }
@@ -73,7 +74,11 @@ fn has_twins(steps: [Step]) -> Bool {
 pub type Flaw = bad_fill | loose_cubes | plain_piece | twin_pieces | cannot_assemble | several_ways
 
 // Accepts the steps as a puzzle, or fails with the first rule that they break.
-pub fn Puzzle.new(target: Solid, steps: [Step]) -> Puzzle {
+pub fn Puzzle.new<E>(
+  target: Solid,
+  steps: [Step],
+  checkpoint: fn() fails E = checkpoints.never_stop,
+) -> Puzzle {
   claim if succeeds { result.target == target and result.steps == steps }
 
   cubes = placed_by(steps)
@@ -91,7 +96,7 @@ pub fn Puzzle.new(target: Solid, steps: [Step]) -> Puzzle {
   proof the_steps_are_a_way(steps, target.cubes)
   pieces = pieces_of(steps)
   prove pieces == answer_of(steps).parts
-  match ways.count(target, pieces, 2) {
+  match ways.count(target, pieces, 2, checkpoint) {
     0 => panic("the count missed the way that the pieces were cut")
     1 => {}
     else => fail Flaw.several_ways

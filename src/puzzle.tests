@@ -60,6 +60,26 @@ test "pieces that fit in a second way are refused" {
   expect Puzzle(solid.parse("9x2x1"), steps) fails Flaw.several_ways
 }
 
+type Stopped {}
+
+test "a count that's stopped at any point gives no verdict, even between its first and second way" {
+  target = solid.parse("9x2x1")
+  steps = from_above("000 010 100, 110 200 210 300 310, 400 410 500 600, 510 610 700 710 800 810")
+  var total = 0
+  expect Puzzle(target, steps, () => { total += 1 }) fails Flaw.several_ways
+  expect total > steps.size + 1
+
+  for allowed in 0..total {
+    var calls = 0
+    expect Puzzle(target, steps, () => {
+      calls += 1
+      if calls > allowed { fail Stopped {} }
+    }) fails Stopped {}
+
+    expect calls == allowed + 1
+  }
+}
+
 test "a mirror image of the answer is a second way" {
   // The solid is a corner with two hooked arms, and the short piece can be either of them.
   steps = from_above("001 000 010 020 021, 100 200 201")

@@ -55,24 +55,25 @@ pub spec fn Cover.is_among(self, found: Set<List<Mask>>, symmetries: [List<Int>]
 
 // Returns the divisions of `whole` that take one candidate for each piece, apart from the
 // symmetries. It stops once it has `enough`.
-pub fn divisions(
+pub fn divisions<E>(
   whole: Mask,
   candidates: [Placement],
   piece_count: Size,
   symmetries: [List<Int>],
   enough: Int,
+  checkpoint: fn() fails E,
 ) -> Set<List<Mask>> {
   proved require every candidate in candidates { 0 <= candidate.piece < piece_count }
 
   // Unless it stopped early, it has found them all.
-  claim result.size >= enough or every cover: Cover {
+  claim fails or result.size >= enough or every cover: Cover {
     if cover.masks.size == piece_count and cover.is_exact(whole, candidates) {
       cover.is_among(result, symmetries)
     }
   }
 
   var search = Search { symmetries, piece_count, enough }
-  search.fill(whole, candidates)
+  search.fill(whole, candidates, checkpoint)
   search.found
 }
 
@@ -122,15 +123,16 @@ fn rotated(chosen: [Placement], symmetry: [Int]) -> List<Mask> {
 
 // Finds each way to fill the `empty` cubes. The candidates are all the placements of unused pieces
 // that lie wholly in them.
-fn Search.fill(edit self, empty: Mask, candidates: [Placement]) {
+fn Search.fill<E>(edit self, empty: Mask, candidates: [Placement], checkpoint: fn() fails E) {
   proved require are_unused(candidates, @chosen, @piece_count)
-  claim @has_kept(old self)
-  claim @found.size >= @enough or every cover: Cover {
+  claim fails or @has_kept(old self)
+  claim fails or @found.size >= @enough or every cover: Cover {
     if cover.completes(@chosen, @piece_count, empty, candidates) {
       cover.is_among(@found, @symmetries)
     }
   }
 
+  checkpoint()
   proof count_the_chosen(@chosen, @piece_count)
   if @chosen.size == @piece_count { return @record() }
 
@@ -161,7 +163,7 @@ fn Search.fill(edit self, empty: Mask, candidates: [Placement]) {
     }
 
     @chosen.push(choice)
-    @fill(rest, remaining)
+    @fill(rest, remaining, checkpoint)
     _ = @chosen.pop()
     if @found.size >= @enough { return }
   }

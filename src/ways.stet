@@ -1,4 +1,5 @@
 // Counts the ways that a set of pieces can fill a solid, by an exact-cover search.
+import ./checkpoints
 import ./grid { Cube }
 import ./masks { Mask, capacity }
 import ./motions { Motion, are_congruent }
@@ -67,11 +68,16 @@ pub spec fn has_no_second_way(whole: [Cube], pieces: [List<Cube>]) -> Bool {
 
 // Counts the ways to fill the solid with all of the pieces, and stops once it has found `enough`.
 // Pieces may be turned but not mirrored. Ways that differ by a rotation of the solid count as one.
-pub fn count(target: Solid, pieces: [List<Cube>], enough: Int) -> Int {
+pub fn count<E>(
+  target: Solid,
+  pieces: [List<Cube>],
+  enough: Int,
+  checkpoint: fn() fails E = checkpoints.never_stop,
+) -> Int {
   require enough >= 1
 
   // A count of one misses no way. That any other count is right is only tested.
-  claim if result == 1 and enough > 1 { has_no_second_way(target.cubes, pieces) }
+  claim if succeeds and result == 1 and enough > 1 { has_no_second_way(target.cubes, pieces) }
 
   if pieces.sum(piece => piece.size) != target.cubes.size { return 0 }
   symmetries = target.symmetries()
@@ -80,7 +86,7 @@ pub fn count(target: Solid, pieces: [List<Cube>], enough: Int) -> Int {
   var full = Mask {}
   for index in 0..target.cubes.size { full = full.plus(index) }
 
-  found = search.divisions(full, candidates, pieces.size, symmetries, enough)
+  found = search.divisions(full, candidates, pieces.size, symmetries, enough, checkpoint)
   proof if found.size == 1 and enough > 1 {
     one_division_is_one_way(target, pieces, symmetries, candidates, full, found)
   }
