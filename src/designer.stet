@@ -3,7 +3,7 @@ import random
 import ./balance
 import ./cutter
 import ./order
-import ./puzzle { Puzzle }
+import ./puzzle { Flaw, Puzzle }
 import ./solid { Solid }
 
 pub type PieceCount = Int where 2 <= it <= 12
@@ -28,14 +28,19 @@ pub fn usual_piece_count(target: Solid) -> PieceCount {
   min(target.cubes.size.isqrt(), target.cubes.size / 4).clamp(2, 12)
 }
 
-// Asks `may_cut` before each cut, and gives up when it says no. It has no other effect, so a seed
-// always leads to the same design.
+fn give_up_unless(may_go_on: fn(Rejected) -> Bool, rejected: Rejected) {
+  if not may_go_on(rejected) { fail Failure.gave_up(rejected) }
+}
+
+// Asks `may_go_on` before each cut and all through its checks. When that says no, it gives up, and
+// doesn't count the unfinished cut. It has no other effect, so a seed always leads to the same
+// design.
 pub fn design(
   target: Solid,
   piece_count: PieceCount,
   seed: u64,
   allow_tipping: Bool = false,
-  may_cut: fn(Rejected) -> Bool,
+  may_go_on: fn(Rejected) -> Bool,
 ) -> Design {
   claim if succeeds { result.puzzle.target == target }
 
@@ -43,18 +48,19 @@ pub fn design(
   if not allow_tipping and not balance.stands([target.cubes]) { fail Failure.top_heavy }
 
   var rng = random.new(seed), rejected = Rejected {}
-  while may_cut(rejected) {
+  loop {
+    give_up_unless(may_go_on, rejected)
     pieces = cutter.cut(target, piece_count, edit rng) else {
       rejected.dead_ends += 1
       continue
     }
 
-    steps = order.find(pieces) else {
+    steps = order.find(pieces, () => give_up_unless(may_go_on, rejected)) else {
       rejected.no_order += 1
       continue
     }
 
-    accepted = Puzzle(target, steps) catch flaw {
+    accepted = Puzzle(target, steps, () => give_up_unless(may_go_on, rejected)) catch Flaw(flaw) {
       if flaw != :several_ways { panic("the cut or its order is wrong: {flaw}") }
       rejected.several_ways += 1
       continue
@@ -68,6 +74,4 @@ pub fn design(
 
     return Design { puzzle: accepted, rejected }
   }
-
-  fail Failure.gave_up(rejected)
 }

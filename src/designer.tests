@@ -70,6 +70,34 @@ test "a seed is recut only if its finished puzzle would tip" {
   }
 }
 
+test "wherever it's stopped, it gives up at once, and counts just the cuts that it finished" {
+  // This seed has cuts that fail for different reasons.
+  target = solid.parse("chair")
+  var tallies = List<Rejected>()
+  whole = design(target, 5, 0, rejected => {
+    tallies.push(rejected)
+    true
+  })
+
+  expect whole.rejected == Rejected { several_ways: 1, would_tip: 1 }
+  for finished in 0..=2 {
+    expect tallies.count(tally => tally.total() == finished) > 10
+  }
+
+  for allowed, tally in tallies {
+    var asked = 0
+    _ = design(target, 5, 0, _ => {
+      asked += 1
+      asked != allowed + 1
+    }) catch :gave_up(rejected) {
+      expect rejected == tally and asked == allowed + 1
+      continue
+    }
+
+    panic("it went on after it was stopped")
+  }
+}
+
 test "a solid whose center is over or past the edge of its base is refused before any cut" {
   target = Solid(shape(each("000 001 002 101 102 201", "000 001 011 021 031 032")))
   expect design(target, 2, 1, _ => panic("it began to cut")) fails Failure.top_heavy

@@ -21,7 +21,7 @@ data Options {
   seed: u64?,  // which puzzle to make; by default, a new one each time
   out: cli.File?,  // save the SVG here, instead of printing it
   max_cuts: CutCount = usual_max_cuts,  // give up after this many cuts
-  time_limit: Duration = usual_time_limit,  // start no new cut after this long
+  time_limit: Duration = usual_time_limit,  // give up after this long, even in the middle of a cut
   allow_tipping: Bool,  // accept a top-heavy solid, or a puzzle that may tip when it's finished
 } where solid is none or plan is none, "give a SOLID or a --plan, but not both"
 
@@ -34,8 +34,7 @@ type Failure = no_puzzle(Text) | bad_request(Text) | write_failed(Text)
 fn search(options: Options, target: Solid, piece_count: PieceCount, seed: u64) -> Design {
   started = Clock.monotonic()
   designer.design(target, piece_count, seed, options.allow_tipping, rejected => {
-    cuts = rejected.total()
-    cuts == 0 or (cuts < options.max_cuts and Clock.monotonic() - started < options.time_limit)
+    rejected.total() < options.max_cuts and Clock.monotonic() - started < options.time_limit
   }) catch e {
     fail match e {
       :too_few_cubes => Failure.bad_request(
@@ -44,11 +43,14 @@ fn search(options: Options, target: Solid, piece_count: PieceCount, seed: u64) -
       :top_heavy => Failure.bad_request(
         "the solid is top-heavy, and would tip even if it were glued into one piece. To cut it anyway, add --allow-tipping"
       )
-      :gave_up(rejected) => Failure.no_puzzle(
-        "found no puzzle in {rejected.total().with_noun("cut", "cuts")} ({describe(rejected)}). {advice(options, rejected)}"
-      )
+      :gave_up(rejected) => Failure.no_puzzle("{outcome(rejected)}. {advice(options, rejected)}")
     }
   }
+}
+
+fn outcome(rejected: Rejected) -> Text {
+  if rejected.total() == 0 { return "ran out of time before the first cut was checked" }
+  "found no puzzle in {rejected.total().with_noun("cut", "cuts")} ({describe(rejected)})"
 }
 
 fn advice(options: Options, rejected: Rejected) -> Text {

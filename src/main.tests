@@ -39,7 +39,7 @@ fn option_in(command: Str, name: Str) -> Str? {
 test "the command that it reports may search at least as long as the run that made it"
     with scenarios {
   cuts = each(1, 20_000, 20_001, Int.max_value())
-  limit = each(0s, 1m, 60.001s, 1000h)
+  limit = each(1ms, 1m, 60.001s, 1000h)
   with_tool(() => {
     first = run_command("2x2x2 -s 1 --max-cuts {cuts} --time-limit {limit}")
     (recipe, _) = first.stderr.trim_prefix("cubecut ").cut(':')
@@ -72,8 +72,8 @@ test "it gives up at either limit, and leaves the old file alone" with scenarios
     advice = "Try another number of pieces, or a higher"
     expect run_command("9x1x1 --max-cuts 3 -o old.svg")
       == failure(1, "found no puzzle in 3 cuts (3 {why}). {advice} --max-cuts")
-    expect run_command("9x1x1 --time-limit 0s -o old.svg")
-      == failure(1, "found no puzzle in 1 cut (1 {why}). {advice} --time-limit")
+    expect run_command("{each("9x1x1", "2x2x2 -s 1 --max-cuts 1")} --time-limit 0s -o old.svg")
+      == failure(1, "ran out of time before the first cut was checked. {advice} --time-limit")
     expect read_file("old.svg") == "old"
   })
 }
