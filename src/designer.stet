@@ -43,6 +43,7 @@ pub fn design(
   may_go_on: fn(Rejected) -> Bool,
 ) -> Design {
   claim if succeeds { result.puzzle.target == target }
+  claim if succeeds { allow_tipping or result.puzzle.stands() }
 
   if piece_count * cutter.min_piece_cubes > target.cubes.size { fail Failure.too_few_cubes }
   if not allow_tipping and not balance.stands([target.cubes]) { fail Failure.top_heavy }

@@ -119,6 +119,9 @@ fn would_overwrite_plan(options: Options) -> Bool {
 }
 
 fn run(options: Options) {
+  // Nobody gets the sheet for a puzzle that tips without asking for it.
+  claim before sheet.draw(drawn, _) { options.allow_tipping or drawn.stands() }
+
   is_unsafe = would_overwrite_plan(options) catch e { fail Failure.bad_request("{e}") }
   if is_unsafe { fail Failure.bad_request("--out would overwrite the plan") }
 
