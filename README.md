@@ -1,8 +1,10 @@
 # cubecut
 
 Cuts a small solid into a block puzzle that you can glue from wooden cubes. It recuts until the pieces
-fit in just one way and can be slid into place one at a time. The result is one SVG sheet, with each
-piece from two sides and layer by layer, and then the answer step by step.
+fit in just one way, can be slid into place one at a time, and stand when they're all in. The result is
+one SVG sheet. It has the solid layer by layer, unless that's a plain block, then each piece from two
+sides and layer by layer, and then the answer step by step. A sprawling piece shrinks to fit its card, so
+it may need zooming, and so may a solid that's over 62 cubes wide.
 
 Build it with `stet release -o out/cubecut`, and then:
 
@@ -18,8 +20,13 @@ seen from above with the front row last, `#` is a cube and `.` is a gap:
 
 A solid has up to 125 cubes, and a puzzle has 2 to 12 pieces. Most take well under a second. Many small
 pieces nearly always fit in several ways, as with a 4x4x4 cube in 12, so the search gives up after
-20,000 cuts (`--max-cuts`) or a minute (`--time-limit`). It exits with 1 if it gave up, 2 for a bad
-request, and 3 if it couldn't write the sheet.
+20,000 cuts (`--max-cuts`) or a minute (`--time-limit`), even in the middle of a cut. The limits never
+change which puzzle a seed gives. It exits with 1 if it gave up, 2 for a bad request, and 3 if it couldn't
+write the sheet.
+
+A top-heavy solid is refused, and a puzzle that would tip when finished is recut, though an earlier step
+may still say "Steady it". `--allow-tipping` turns off both. To remake an older sheet's puzzle that tips,
+add it to the command on that sheet.
 
 ## What's checked on every run
 The cutter and the search for an order aren't proved. Instead, each design is checked before it's drawn,
@@ -32,9 +39,13 @@ and it's proved (src/puzzle.stet) that one that passes:
 - has pieces that can each be glued, with no group of cubes that would come away
 - has no piece that's a plain bar, slab or block, and no two of the same shape.
 
+Unless you allow tipping, it's also proved that a puzzle is drawn only if it passes the check that it
+stands. That this check is right is only tested.
+
 ## What's proved
 These are about calls that finish. It isn't proved that the program can't panic.
 - When the count says one way, it has missed none, for any pieces and any solid of up to 125 cubes.
+  That holds wherever the time runs out.
 - The 24 turns are all the rotations of the grid, and none mirrors or bends a shape.
 - Every place that the count tries for a piece is that piece turned and shifted, and never mirrored.
   So is the pose that's chosen for its card, and its views from the front and from behind. Each piece
@@ -48,10 +59,12 @@ These are about calls that finish. It isn't proved that the program can't panic.
   compared with a plain model on solids of up to 125 cubes, and with the published counts for the Soma
   cube, the diabolical cube, the Slothouber-Graatsma puzzle and pentominoes.
 - That an order is found if there is one, and that it's the easiest.
-- The warning that what's been built may tip. It's worked out in floating point, and compared with an
-  exact model.
+- Whether pieces may tip, which decides the warnings, the recutting and what's top-heavy. It's worked
+  out in floating point, and the steps and finished puzzles are compared with an exact model.
+- That the search stops within a second after the time limit, and doesn't count an unfinished cut.
 - Reading a size or a plan, that a seed repeats, and that a failed run leaves the old sheet whole.
 - The drawings. test/read_the_sheet.py reads the pieces and steps back from the SVG, follows the steps,
-  and counts the ways again with a solver of its own, except for a 5x5x5 cube in 12. It checks the arrows,
-  the "Steady it" warnings, the squares on the table and the Finished card, and that each drawing stays
-  in its card and clear of the others. The width of text is an estimate, since fonts differ.
+  and counts the ways again with a solver of its own, except for a 5x5x5 cube in 12. It checks the solid's
+  layers, the arrows, the "Steady it" warnings, the squares on the table and the Finished card, and that
+  each drawing stays in its card and clear of the others. The width of text is an estimate, since fonts
+  differ.
