@@ -1,7 +1,8 @@
 # Notes
 
 ## Open questions about the spec
-None.
+- The first puzzle page and the first bench page give the command, as the ticket asks, so anyone who has
+  cubecut can make the answer from them. Should pages that are given away leave it out, and the seed too?
 
 ## Rules that must always hold
 1. The pieces fill the solid exactly: no gap, no overlap, and nothing sticks out.
@@ -16,6 +17,10 @@ None.
 10. Unless I allow tipping, the finished puzzle stands on the table when I let go.
 11. The part of the sheet before the answer tells me exactly which cubes the solid has.
 12. A count that was cut short is never taken for "just one way".
+13. Cubes glued as the templates show make exactly the checked pieces, at true size: none missing, doubled
+    or mirrored.
+14. The puzzle and bench pages never give away where a piece goes, or when.
+15. A folder gets all the pages of one puzzle, or none.
 
 ## Other rules
 - Only the solid's rotations are symmetries. If the pieces can also build the mirror image of the answer,
@@ -50,3 +55,20 @@ None.
 - A plan's layers need the same number of rows, and a short row ends in gaps. `--out` can't be the plan.
 - A plan of more than a million bytes is refused.
 - A run that fails leaves the `--out` file as it was.
+- Every page shows its set, the seed and its number within the set. Nothing on it overlaps, or comes within
+  10 mm of the edge. Text is at least 2 mm, except in a drawing that shrank.
+- Cards and templates keep their order, in rows, and share a page where they fit. No card is split, but the
+  solid's layers run on to further pages, a row at a time. They all shrink if one is too big for a page.
+- Each set's first page gives the command. One of many thousands of characters runs on to the next page.
+- A template's rows and columns are numbered from 1, from the front left corner of the whole piece. It shows
+  that piece's whole outline if that fits on a page, and otherwise just the rows and columns that it needs.
+- A layer that's too big for a page is split between cubes, into parts that go from the front left. A part
+  with no cube is left out.
+- A template counts layers from 1, and also gives the card's name for it, as in "layer 2 (+1)".
+- `--cube` takes digits and a point, as in `.75in`, with no sign or space. A fifth decimal is refused even
+  if it's 0.
+- A hidden file makes a folder "not empty" too. A `--pages` that names a file exits with 2.
+- Missing folders above `--pages` are created, and stay if the write then fails.
+- The pages are written in a hidden folder beside `--pages`, which then takes its place in one step. So an
+  empty folder that can't be replaced, such as the top of a disk or another user's, exits with 3. A killed
+  run may leave the hidden folder, which the next run removes.
