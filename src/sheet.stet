@@ -37,12 +37,18 @@ const style: Html = """
 // A strip across the page.
 data Section { svg: Html, height: Int }
 
+// Cards of one size, and the words that go above them.
+data Deck { heading: Text, note: Text, cards: List<Html>, columns: Int, card_height: Int }
+
 // `recipe` says how to get this puzzle again.
 pub fn draw(design: Puzzle, recipe: Str) -> Text {
   pieces = parts.of(design)
   var sections: List<Section> = [header(design, recipe)]
-  if not grid.is_block(design.target.cubes) { sections.push(solid_card(design.target.cubes)) }
-  sections += [part_cards(pieces), step_cards(design, pieces)]
+  if not grid.is_block(design.target.cubes) {
+    sections.push(solid_card(design.target.cubes).grid())
+  }
+
+  sections += [part_cards(pieces).grid(), step_cards(design, pieces).grid()]
 
   var body = List<Html>(), height = 0
   for section in sections {
@@ -95,33 +101,37 @@ fn header(design: Puzzle, recipe: Str) -> Section {
 
 fn card_width(columns: Int) -> Int { (page_width - 2 * margin + gutter) / columns - gutter }
 
-// Sets out the cards in rows, under a heading.
-fn card_grid(heading: Str, note: Str, cards: [Html], columns: Int, card_height: Int) -> Section {
-  width = card_width(columns)
+// Sets out the cards in rows, under their heading.
+fn Deck.grid(self) -> Section {
+  svg: Html = """
+    <text class='heading' y='26'>{@heading}</text>
+    <text class='note' y='49'>{@note}</text>
+    {@framed(@cards, heading_height)}
+    """
+  Section {
+    svg,
+    height: heading_height + @cards.size.ceil_div(@columns) * (@card_height + gutter) + 20,
+  }
+}
+
+fn Deck.framed(self, cards: [Html], top: Int) -> List<Html> {
+  width = card_width(@columns)
   var placed = List<Html>()
   for index, card in cards {
-    x = index % columns * (width + gutter)
-    y = heading_height + index / columns * (card_height + gutter)
+    x = index % @columns * (width + gutter)
+    y = top + index / @columns * (@card_height + gutter)
     placed.push("""
-      <g transform='translate({x} {y})'><rect class='card' width='{width}' height='{card_height}' rx='10'/>
+      <g transform='translate({x} {y})'><rect class='card' width='{width}' height='{@card_height}' rx='10'/>
       {card}</g>
 
       """)
   }
 
-  svg: Html = """
-    <text class='heading' y='26'>{heading}</text>
-    <text class='note' y='49'>{note}</text>
-    {placed}
-    """
-  Section {
-    svg,
-    height: heading_height + cards.size.ceil_div(columns) * (card_height + gutter) + 20,
-  }
+  placed
 }
 
 // The header's one view would hide a hollow, or a notch at the back.
-fn solid_card(target: [Cube]) -> Section {
+fn solid_card(target: [Cube]) -> Deck {
   width = card_width(1)
   room = width - 28
   plan = layers.draw(target, wood, layers.per_row_within(target, room))
@@ -131,7 +141,7 @@ fn solid_card(target: [Cube]) -> Section {
   height = plan.bounds.height() * percent / 100 + 40
   card: Html = "<g class='solid'>{plan.centered(width / 2, height / 2, percent)}</g>"
   note = "It's shown layer by layer from above, with its front toward you. A blank square is a gap."
-  card_grid("The solid", note, [card], 1, height)
+  Deck { heading: "The solid", note, cards: [card], columns: 1, card_height: height }
 }
 
 fn badge(label: Label, x: Int) -> Html {
@@ -141,7 +151,7 @@ fn badge(label: Label, x: Int) -> Html {
     """
 }
 
-fn part_cards(pieces: [Part]) -> Section {
+fn part_cards(pieces: [Part]) -> Deck {
   columns = 3
   width = card_width(columns)
 
@@ -163,10 +173,10 @@ fn part_cards(pieces: [Part]) -> Section {
   }
 
   note = "Each piece is shown from two sides, and then layer by layer from above, with its front toward you."
-  card_grid("The pieces", note, cards, columns, part_card_height)
+  Deck { heading: "The pieces", note, cards, columns, card_height: part_card_height }
 }
 
-fn step_cards(design: Puzzle, pieces: [Part]) -> Section {
+fn step_cards(design: Puzzle, pieces: [Part]) -> Deck {
   frames = answer.frames(design, pieces)
 
   // A taller solid needs more room above it for the piece that's being lowered.
@@ -188,7 +198,7 @@ fn step_cards(design: Puzzle, pieces: [Part]) -> Section {
 
   cards.push(finished_card(design, pieces, card_height))
   note = "Turn each piece as it's drawn, and move it along the arrow. The squares on the table mark the solid's base."
-  card_grid("The answer", note, cards, step_columns, card_height)
+  Deck { heading: "The answer", note, cards, columns: step_columns, card_height }
 }
 
 fn finished_card(design: Puzzle, pieces: [Part], height: Int) -> Html {
