@@ -11,20 +11,25 @@ const blank = Paint { fill: "none", edge: "#ddd5c9" }
 
 // The shape's low corner is at the origin. Its layers are in reading order, from the base up.
 pub fn draw(shape: [Cube], paint: Paint, per_row: Int) -> Picture {
-  require shape.size > 0 and per_row >= 1
+  draw_some(shape, paint, per_row, 0, grid.extent(shape).z)
+}
+
+// Draws just the layers whose z is in from..to.
+pub fn draw_some(shape: [Cube], paint: Paint, per_row: Int, from: Int, to: Int) -> Picture {
+  require shape.size > 0 and per_row >= 1 and from < to
 
   size = grid.extent(shape)
   across = size.x * cell + layer_gap
   down = size.y * cell + label_height + layer_gap
   var layers = List<Html>()
-  for z in 0..size.z {
-    x = z % per_row * across
-    y = z / per_row * down
+  for z in from..to {
+    x = (z - from) % per_row * across
+    y = (z - from) / per_row * down
     layers.push("<g class='layer' transform='translate({x} {y})'>{layer(shape, z, paint)}</g>")
   }
 
-  right = min(size.z, per_row) * across - layer_gap
-  bottom = size.z.ceil_div(per_row) * down - layer_gap
+  right = min(to - from, per_row) * across - layer_gap
+  bottom = (to - from).ceil_div(per_row) * down - layer_gap
   Picture { svg: "{layers}", bounds: Bounds { left: 0, top: 0, right, bottom } }
 }
 
@@ -33,6 +38,13 @@ pub fn per_row_within(shape: [Cube], width: Int) -> Int {
   require shape.size > 0
 
   max((width + layer_gap) / (grid.extent(shape).x * cell + layer_gap), 1)
+}
+
+// Returns how many rows of the shape's layers fit one above another.
+pub fn rows_within(shape: [Cube], height: Int) -> Int {
+  require shape.size > 0
+
+  (height + layer_gap).floor_div(grid.extent(shape).y * cell + label_height + layer_gap)
 }
 
 fn layer(shape: [Cube], z: Int, paint: Paint) -> Html {

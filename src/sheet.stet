@@ -1,11 +1,11 @@
-// Lays out the whole puzzle as one SVG document.
+// Lays out the whole puzzle as one SVG document. The printed pages use the same sections and cards.
 import markup
 import unicode
 import ./answer
 import ./grid { Cube }
 import ./layers
 import ./parts { Label, Part }
-import ./picture { Paint }
+import ./picture { Paint, Picture }
 import ./puzzle { Puzzle }
 import ./turns { Turn }
 import ./view
@@ -14,14 +14,16 @@ const page_width = 1040
 const margin = 40
 const gutter = 12
 const header_height = 190
-const heading_height = 64
+pub const heading_height = 64
 const part_card_height = 310
+pub const solid_room = card_width(1) - 28
+pub const solid_padding = 40
 const step_columns = 2
 const recipe_columns = 88  // This many characters fit to the left of the solid.
-const recipe_line_height = 18
-const wood = Paint { fill: "#dfb782", edge: "#6b4e2c" }
+pub const recipe_line_height = 18
+pub const wood = Paint { fill: "#dfb782", edge: "#6b4e2c" }
 
-const style: Html = """
+pub const style: Html = """
   <style>
   text \{ font-family: Helvetica, Arial, sans-serif; font-size: 15px; fill: #2e2620 }
   .title \{ font-family: Georgia, serif; font-size: 38px }
@@ -35,17 +37,17 @@ const style: Html = """
   """
 
 // A strip across the page.
-data Section { svg: Html, height: Int }
+pub data Section { svg: Html, height: Int }
 
 // Cards of one size, and the words that go above them.
-data Deck { heading: Text, note: Text, cards: List<Html>, columns: Int, card_height: Int }
+pub data Deck { heading: Text, note: Text, cards: List<Html>, columns: Int, card_height: Int }
 
 // `recipe` says how to get this puzzle again.
 pub fn draw(design: Puzzle, recipe: Str) -> Text {
   pieces = parts.of(design)
   var sections: List<Section> = [header(design, recipe)]
   if not grid.is_block(design.target.cubes) {
-    sections.push(solid_card(design.target.cubes).grid())
+    sections.push(whole_solid(design.target.cubes).grid())
   }
 
   sections += [part_cards(pieces).grid(), step_cards(design, pieces).grid()]
@@ -69,7 +71,7 @@ pub fn draw(design: Puzzle, recipe: Str) -> Text {
 }
 
 // Breaks the command as a terminal would. It drops no space, since one may be part of a name.
-fn recipe_lines(recipe: Str) -> List<Text> {
+pub fn recipe_lines(recipe: Str) -> List<Text> {
   var lines = List<Text>(), line = ""
   for grapheme in unicode.graphemes(recipe) {
     if unicode.display_width(line) + unicode.display_width(grapheme) > recipe_columns {
@@ -82,36 +84,65 @@ fn recipe_lines(recipe: Str) -> List<Text> {
   lines + [line]
 }
 
-fn header(design: Puzzle, recipe: Str) -> Section {
-  target = picture.cubes(picture.painted(design.target.cubes, wood))
-  var lines = List<Html>()
-  for index, line in recipe_lines(recipe) {
-    lines.push("<tspan x='0' y='{162 + index * recipe_line_height}'>{line}</tspan>")
+pub fn recipe_text(lines: [Text], first_y: Int) -> Html {
+  var spans = List<Html>()
+  for index, line in lines {
+    spans.push("<tspan x='0' y='{first_y + index * recipe_line_height}'>{line}</tspan>")
   }
 
+  "<text class='recipe' xml:space='preserve'>{spans}</text>"
+}
+
+fn header(design: Puzzle, recipe: Str) -> Section {
+  lines = recipe_lines(recipe)
+  Section { svg, height } = title(design.target.cubes, design.steps.size, recipe_text(lines, 162))
+  Section { svg, height: height + (lines.size - 1) * recipe_line_height }
+}
+
+pub fn title(target: [Cube], piece_count: Int, recipe: Html = "") -> Section {
+  solid = picture.cubes(picture.painted(target, wood))
   svg: Html = """
-    <text class='title' y='76'>A block puzzle in {design.steps.size} pieces</text>
-    <text y='110'>Glue {design.target.cubes.size} cubes into the pieces below, and build the solid on the right.</text>
+    <text class='title' y='76'>A block puzzle in {piece_count} pieces</text>
+    <text y='110'>Glue {target.size} cubes into the pieces below, and build the solid on the right.</text>
     <text y='132'>There's just one way to do it, apart from turning the whole solid.</text>
-    <text class='recipe' xml:space='preserve'>{lines}</text>
-    <g id='target'>{target.centered(850, 108, picture.percent_to_fit([target], 220, 156))}</g>
+    {recipe}
+    <g id='target'>{solid.centered(850, 108, picture.percent_to_fit([solid], 220, 156))}</g>
     """
-  Section { svg, height: header_height + (lines.size - 1) * recipe_line_height }
+  Section { svg, height: header_height }
 }
 
 fn card_width(columns: Int) -> Int { (page_width - 2 * margin + gutter) / columns - gutter }
 
 // Sets out the cards in rows, under their heading.
 fn Deck.grid(self) -> Section {
-  svg: Html = """
-    <text class='heading' y='26'>{@heading}</text>
-    <text class='note' y='49'>{@note}</text>
-    {@framed(@cards, heading_height)}
-    """
   Section {
-    svg,
+    svg: @headed(@cards),
     height: heading_height + @cards.size.ceil_div(@columns) * (@card_height + gutter) + 20,
   }
+}
+
+// Gives each row a section, so that a page can end between any two. The first has the heading.
+pub fn Deck.rows(self) -> List<Section> {
+  var rows = List<Section>()
+  for cards in @cards.chunks(@columns) {
+    rows.push(
+      if rows.is_empty() {
+        Section { svg: @headed(cards), height: heading_height + @card_height }
+      } else {
+        Section { svg: "{@framed(cards, 0)}", height: @card_height }
+      }
+    )
+  }
+
+  rows
+}
+
+fn Deck.headed(self, cards: [Html]) -> Html {
+  """
+    <text class='heading' y='26'>{@heading}</text>
+    <text class='note' y='49'>{@note}</text>
+    {@framed(cards, heading_height)}
+    """
 }
 
 fn Deck.framed(self, cards: [Html], top: Int) -> List<Html> {
@@ -131,15 +162,16 @@ fn Deck.framed(self, cards: [Html], top: Int) -> List<Html> {
 }
 
 // The header's one view would hide a hollow, or a notch at the back.
-fn solid_card(target: [Cube]) -> Deck {
-  width = card_width(1)
-  room = width - 28
-  plan = layers.draw(target, wood, layers.per_row_within(target, room))
+fn whole_solid(target: [Cube]) -> Deck {
+  plan = layers.draw(target, wood, layers.per_row_within(target, solid_room))
 
   // The card is as tall as it needs to be, so only a layer that's too wide for it has to shrink.
-  percent = picture.percent_to_fit([plan], room, plan.bounds.height())
-  height = plan.bounds.height() * percent / 100 + 40
-  card: Html = "<g class='solid'>{plan.centered(width / 2, height / 2, percent)}</g>"
+  solid_card(plan, picture.percent_to_fit([plan], solid_room, plan.bounds.height()))
+}
+
+pub fn solid_card(plan: Picture, percent: Int) -> Deck {
+  height = plan.bounds.height() * percent / 100 + solid_padding
+  card: Html = "<g class='solid'>{plan.centered(card_width(1) / 2, height / 2, percent)}</g>"
   note = "It's shown layer by layer from above, with its front toward you. A blank square is a gap."
   Deck { heading: "The solid", note, cards: [card], columns: 1, card_height: height }
 }
@@ -151,7 +183,7 @@ fn badge(label: Label, x: Int) -> Html {
     """
 }
 
-fn part_cards(pieces: [Part]) -> Deck {
+pub fn part_cards(pieces: [Part]) -> Deck {
   columns = 3
   width = card_width(columns)
 
@@ -176,7 +208,7 @@ fn part_cards(pieces: [Part]) -> Deck {
   Deck { heading: "The pieces", note, cards, columns, card_height: part_card_height }
 }
 
-fn step_cards(design: Puzzle, pieces: [Part]) -> Deck {
+pub fn step_cards(design: Puzzle, pieces: [Part]) -> Deck {
   frames = answer.frames(design, pieces)
 
   // A taller solid needs more room above it for the piece that's being lowered.

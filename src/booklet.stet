@@ -1,0 +1,103 @@
+// One set of printed pages, each an SVG file whose unit is a millimeter.
+import markup
+import ./layout { Area, Block, Layout, Mm, number }
+import ./picture
+import ./sheet { Section }
+
+pub table Paper | width: Mm | height: Mm {
+  a4            | 210       | 297
+  letter        | 215.9     | 279.4
+}
+
+pub table Kind | title: Str {
+  puzzle       | "Puzzle"
+  answer       | "Answer"
+}
+
+// What all the sets of one run have in common.
+pub data Job { paper: Paper, command: Text, seed: u64 }
+
+pub data Page { name: Text, svg: Text }
+
+// The extra half keeps the thickness of a line out of the 10 mm.
+const margin: Mm = 10.5
+const footer_height: Mm = 6
+
+// At this size the sheet's cards fit across A4, and its smallest text is still over 2 mm.
+const sheet_unit: Mm = 0.195
+
+const style: Html = """
+  <style>
+  .footer \{ font-size: 3px; fill: #6f6458 }
+  </style>
+  """
+
+pub type Booklet { kind: Kind, job: Job, layout: Layout }
+
+pub fn Booklet.new(kind: Kind, take job: Job) -> Booklet {
+  room = Area {
+    width: job.paper.width - margin * 2,
+    height: job.paper.height - margin * 2 - footer_height,
+  }
+
+  Booklet { kind, job, layout: Layout(room) }
+}
+
+// Adds a strip of the sheet, across the page.
+pub fn Booklet.add_section(edit self, section: Section) {
+  @layout.add(Block {
+    svg: "<g transform='scale({number(sheet_unit)})'>\n{section.svg}</g>",
+    size: Area { width: @layout.room.width, height: sheet_unit * section.height },
+  })
+}
+
+fn in_sheet_units(length: Mm) -> Int { length.units.floor_div(sheet_unit.units) }
+
+// Returns the height of the tallest section that a page can have.
+pub fn Booklet.page_height(self) -> Int { in_sheet_units(@layout.room.height) }
+
+// `rows_within` says how many rows of something fit in a section of some height. Returns how many
+// fit on the rest of this page, or if none does, on a new one.
+pub fn Booklet.rows_that_fit(self, rows_within: fn(Int) -> Int) -> Int {
+  here = rows_within(in_sheet_units(@layout.height_left()))
+  if here >= 1 { here } else { rows_within(@page_height()) }
+}
+
+// A plan's name can make the command longer than a page.
+pub fn Booklet.add_command(edit self) {
+  lines = sheet.recipe_lines(@job.command)
+  var done = 0
+  while done < lines.size {
+    shown = lines[done..].first_items(@rows_that_fit(height => height / sheet.recipe_line_height))
+    @add_section(Section {
+      svg: sheet.recipe_text(shown, 13),
+      height: shown.size * sheet.recipe_line_height,
+    })
+
+    done += shown.size
+  }
+}
+
+pub fn Booklet.pages(self) -> List<Page> {
+  List.filled_by(@layout.page_count(), index => {
+    Page { name: "{@kind.name}-{(index + 1).zero_pad(3)}.svg", svg: @draw_page(index) }
+  })
+}
+
+fn Booklet.draw_page(self, index: Int) -> Text {
+  width = number(@job.paper.width)
+  height = number(@job.paper.height)
+  footer = "{@kind.title}, seed {@job.seed}, page {index + 1} of {@layout.page_count()}"
+  document: Html = """
+    <svg xmlns='http://www.w3.org/2000/svg' width='{width}mm' height='{height}mm' viewBox='0 0 {width} {height}'>
+    <title>{footer}</title>
+    {sheet.style}
+    {style}
+    {picture.definitions()}<g transform='translate({number(margin)} {number(margin)})'>
+    {@layout.draw_page(index)}<text class='footer' y='{number(@layout.room.height + 5)}'>{footer}</text>
+    </g>
+    </svg>
+
+    """
+  document.xml()
+}

@@ -1,0 +1,45 @@
+import ./designer
+import ./solid { Solid }
+
+fn design_of(target: Solid, piece_count: designer.PieceCount, seed: u64) -> Puzzle {
+  designer.design(target, piece_count, seed, _ => true).puzzle
+}
+
+fn usual_job() -> Job { Job { paper: :a4, command: "cubecut --seed 7", seed: 7 } }
+
+fn counts(pages: [Page], text: Str) -> List<Int> { pages.map(page => page.svg.count(text)) }
+
+test "the pieces and the answer are in separate sets, and their cards share pages" {
+  pages = draw(design_of(solid.parse("4x4x3"), 7, 1), Job { ..usual_job(), paper: :letter })
+  expect pages.map(page => page.name).join(" ") == "puzzle-001.svg answer-001.svg answer-002.svg"
+  expect counts(pages, "class='part'") == [7, 0, 0]
+  expect counts(pages, "class='step'") == [0, 6, 1]
+  expect counts(pages, "class='finished'") == [0, 0, 1]
+  expect counts(pages, ">cubecut --seed 7<") == [1, 1, 0]
+  expect pages[0].svg.contains(">Puzzle, seed 7, page 1 of 1</text>")
+  expect pages[2].svg.contains(">Answer, seed 7, page 2 of 2</text>")
+}
+
+test "a page declares its paper's real size" {
+  (paper, size) = each(
+    (booklet.Paper.a4, "width='210mm' height='297mm' viewBox='0 0 210 297'"),
+    (booklet.Paper.letter, "width='215.9mm' height='279.4mm' viewBox='0 0 215.9 279.4'"),
+  )
+  pages = draw(design_of(solid.parse("2x2x2"), 2, 1), Job { ..usual_job(), paper })
+  expect counts(pages, size) == [1, 1]
+}
+
+test "the solid's layers run on to further pages" {
+  // Each layer is 32 cubes wide and 20 deep, so a row has just one.
+  ell = "{"#\n".repeat(19)}{"#".repeat(32)}\n"
+  post = "\n{".\n".repeat(19)}#\n"
+  pages = puzzle_pages(solid.parse_plan(ell + post.repeat(6)).cubes, [], usual_job())
+  expect counts(pages, "class='layer'") == [3, 3, 1]
+  expect counts(pages, "scale(1.00)") == [1, 1, 1]
+}
+
+test "a command that's too long for a page runs on to the next" {
+  command = "§".repeat(10_000)
+  pages = draw(design_of(solid.parse("2x2x2"), 2, 1), Job { ..usual_job(), command })
+  expect pages.size == 4 and counts(pages, "§").sum() == 20_000
+}
