@@ -3,8 +3,11 @@ import cli
 import io
 import shlex
 import system
+import ./booklet { Job, Paper }
 import ./cutter
 import ./designer { Design, PieceCount, Rejected }
+import ./folder
+import ./pages
 import ./sheet
 import ./solid { Solid }
 
@@ -20,13 +23,23 @@ data Options {
   pieces: PieceCount?,  // how many pieces; by default, about the square root of the number of cubes
   seed: u64?,  // which puzzle to make; by default, a new one each time
   out: cli.File?,  // save the SVG here, instead of printing it
+  pages: cli.File?,  // save pages to print in this new or empty folder, instead of one sheet
+  paper: Paper?,  // the size of the pages; by default, a4
   max_cuts: CutCount = usual_max_cuts,  // give up after this many cuts
   time_limit: Duration = usual_time_limit,  // give up after this long, even in the middle of a cut
   allow_tipping: Bool,  // accept a top-heavy solid, or a puzzle that may tip when it's finished
-} where solid is none or plan is none, "give a SOLID or a --plan, but not both"
+}
+  where solid is none or plan is none, "give a SOLID or a --plan, but not both",
+    pages is none or out is none, "give --pages or --out, but not both",
+    paper is none or pages is not none, "--paper needs --pages"
 
 Options is cli.Cli {
-  solid as "SOLID", pieces as "-p --pieces N", seed as "-s --seed N", out as "-o --out FILE"
+  solid as "SOLID",
+  pieces as "-p --pieces N",
+  seed as "-s --seed N",
+  out as "-o --out FILE",
+  pages as "--pages FOLDER",
+  paper as "--paper"
 }
 
 type Failure = no_puzzle(Text) | bad_request(Text) | write_failed(Text)
@@ -118,9 +131,18 @@ fn would_overwrite_plan(options: Options) -> Bool {
     and io.is_same_file(plan.path(), out.path())
 }
 
+fn folder_failure(name: cli.File, problem: folder.Problem) -> Failure {
+  match problem {
+    :not_empty => :bad_request("--pages: {name} isn't empty")
+    :not_a_folder => :bad_request("--pages: {name} isn't a folder")
+    :unwritable(why) => :write_failed(why)
+  }
+}
+
 fn run(options: Options) {
-  // Nobody gets the sheet for a puzzle that tips without asking for it.
+  // Nobody gets the sheet or the pages for a puzzle that tips without asking for it.
   claim before sheet.draw(drawn, _) { options.allow_tipping or drawn.stands() }
+  claim before pages.draw(drawn, _) { options.allow_tipping or drawn.stands() }
 
   is_unsafe = would_overwrite_plan(options) catch e { fail Failure.bad_request("{e}") }
   if is_unsafe { fail Failure.bad_request("--out would overwrite the plan") }
@@ -132,20 +154,30 @@ fn run(options: Options) {
     })
   }
 
+  if options.pages is some(name) {
+    _ = folder.check_is_free(name.path()) catch e { fail folder_failure(name, e) }
+  }
+
   piece_count = options.pieces else designer.usual_piece_count(target)
   seed = options.seed else u64(Random.below(1_000_000))
   Design { puzzle, rejected } = search(options, target, piece_count, seed)
 
   var recipe = "{target_name} --pieces {piece_count} --seed {seed}{raised_limits(options)}"
   if options.allow_tipping { recipe += " --allow-tipping" }
-  svg = sheet.draw(puzzle, "cubecut {recipe}")
-  io.save_or_print(options.out?.path(), add => add(svg)) catch e {
-    fail Failure.write_failed("{e}")
+  command = "cubecut {recipe}"
+  if options.pages is some(name) {
+    job = Job { paper: options.paper else :a4, command, seed }
+    folder.save(name, pages.draw(puzzle, job)) catch e { fail folder_failure(name, e) }
+  } else {
+    svg = sheet.draw(puzzle, command)
+    io.save_or_print(options.out?.path(), add => add(svg)) catch e {
+      fail Failure.write_failed("{e}")
+    }
   }
 
   earlier = if rejected.total() == 0 { "" } else { " (before it, {describe(rejected)})" }
   io.print_error(
-    "cubecut {recipe}: cut {(rejected.total() + 1).with_commas()} fits in just one way{earlier}"
+    "{command}: cut {(rejected.total() + 1).with_commas()} fits in just one way{earlier}"
   )
 }
 

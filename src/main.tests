@@ -1,5 +1,8 @@
 // These tests run the real main on a simulated machine.
-import server/scenarios { CommandResult, check_all_or_nothing, read_file, run_command, write_file }
+import server/scenarios {
+  CommandResult, check_all_or_nothing, check_concurrent, main_host, read_file, run_command,
+  set_disk_fault, write_file,
+}
 
 fn with_tool(scene: fn()) {
   scenarios.run(main, autostart: false, files: [("old.svg", "old")], scene)
@@ -203,4 +206,101 @@ test "a top-heavy solid is refused, after any other fault, unless tipping is all
       "--pieces 4 --seed 1 --allow-tipping: cut 10 fits in just one way"
     )
   })
+}
+
+// Returns the names in a folder, or none if it's missing.
+fn names_in(folder: Str) -> Text? {
+  main_host().edit_disk(disk => {
+    if not disk.is_folder(folder) { return none }
+    names = disk.files.keys().filter_map(path => path.strip_prefix("{folder}/").map(n => Text(n)))
+    names.sorted().join(" ")
+  })
+}
+
+fn make_folder(name: Str) {
+  main_host().edit_disk(disk => { disk.folders[name] = true })
+}
+
+const two_sets = "answer-001.svg puzzle-001.svg"
+
+test "--pages fills a missing or empty folder, and reports the same command" with scenarios {
+  name = each("out", "empty", "a/b/c")
+  with_tool(() => {
+    make_folder("empty")
+    sheet = run_command("chair -s 2")
+    expect sheet.stderr.starts_with("cubecut chair --pieces 5 --seed 2: cut 3 fits in just one way")
+    expect run_command("chair -s 2 --pages {name} --paper a4")
+      == CommandResult { stderr: sheet.stderr }
+    expect names_in(name) == two_sets
+  })
+}
+
+test "the paper is A4 unless it's letter" with scenarios {
+  (option, width) = each(("", "210"), ("--paper a4", "210"), ("--paper letter", "215.9"))
+  with_tool(() => {
+    expect run_command("2x2x2 -s 1 --pages out {option}").exit_code == 0
+    expect read_file("out/puzzle-001.svg") is some(svg) and svg.contains(" width='{width}mm'")
+  })
+}
+
+test "a bad use of the options for pages exits with 2, and names the option" with scenarios {
+  (arguments, option) = each(
+    ("--pages out -o puzzle.svg", "--pages"),
+    ("--pages=", "--pages"),
+    ("--pages old.svg", "--pages"),
+    ("--pages out --paper a3", "--paper"),
+    ("--paper a4", "--paper"),
+  )
+  with_tool(() => {
+    refused = run_command("-s 1 {arguments}")
+    expect refused.exit_code == 2 and refused.stdout == "" and refused.stderr.contains(option)
+    expect names_in("out") is none and read_file("old.svg") == "old"
+  })
+}
+
+test "a folder that holds anything is refused before cutting" with scenarios {
+  with_tool(() => {
+    expect run_command("-s 1 --pages out").exit_code == 0
+    first = read_file("out/puzzle-001.svg")
+    write_file("hidden/.keep", "")
+    make_folder("nested/empty")
+    for name in ["out", "hidden", "nested"] {
+      expect run_command("-s 2 --pages {name} {each("", "--time-limit 0s")}")
+        == failure(2, "--pages: {name} isn't empty")
+    }
+
+    expect names_in("out") == two_sets and read_file("out/puzzle-001.svg") == first
+  })
+}
+
+test "a run that finds no puzzle makes no folder" with scenarios {
+  with_tool(() => {
+    expect run_command("9x1x1 --max-cuts 3 --pages a/b").exit_code == 1
+    expect names_in("a") is none
+  })
+}
+
+test "a failure to write the pages exits with 3, and leaves the folder as it was" with scenarios {
+  name = each("out", "empty")
+  good_syncs = each(0..8)
+  with_tool(() => {
+    make_folder("empty")
+    before = names_in(name)
+    set_disk_fault(:error_after(good_syncs), optional: true)
+    run = run_command("2x2x2 -s 1 --pages {name}")
+    expect (run.exit_code == 3 and names_in(name) == before)
+      or (run.exit_code == 0 and names_in(name) == two_sets and good_syncs >= 3)
+  })
+}
+
+test "a kill, a power loss or a failing disk leaves all of the pages or none" with scenarios {
+  set_time_limit(120s)
+  with_tool(() => check_all_or_nothing("2x2x2 -s 1 --pages out"))
+}
+
+test "two runs at once never mix their pages" with scenarios {
+  set_time_limit(120s)
+  with_tool(() => check_concurrent("2x2x2 -s 1 --pages out", "2x2x2 -s 2 --pages out", busy: [
+    "busy",
+  ]))
 }

@@ -38,5 +38,16 @@ cmp out late.svg
 { yes '#' | head -c 5000000 && touch all_read; } | expect_exit 2 "$PROGRAM" --plan /dev/stdin
 [ ! -e all_read ] || { echo "it read all of a huge plan"; exit 1; }
 
+# An empty folder can be named in any of these ways, and gets pages that others may read.
+umask 022
+mkdir slash dot linked here
+ln -s linked link
+for name in slash/ dot/. link; do expect_exit 0 "$PROGRAM" --seed 1 --pages "$name"; done
+(cd here && "$PROGRAM" --seed 1 --pages . 2> ../err)
+for name in dot linked here; do diff -r slash "$name"; done
+[ -L link ] && ls -l slash/puzzle-001.svg | grep -q '^-rw-r--r--' || { ls -lR; exit 1; }
+expect_exit 3 "$PROGRAM" --seed 1 --pages saved.svg/pages
+expect_text err "isn't a folder"
+
 expect_exit 0 "$PROGRAM" --help
 expect_text out usage
