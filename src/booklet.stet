@@ -11,6 +11,7 @@ pub table Paper | width: Mm | height: Mm {
 
 pub table Kind | title: Str {
   puzzle       | "Puzzle"
+  bench        | "Bench"
   answer       | "Answer"
 }
 
@@ -29,19 +30,27 @@ const sheet_unit: Mm = 0.195
 const style: Html = """
   <style>
   .footer \{ font-size: 3px; fill: #6f6458 }
+  .legend \{ font-size: 2.8px }
+  .label \{ font-size: 3.2px; font-weight: bold }
+  .number \{ font-size: 2.4px; text-anchor: middle }
   </style>
   """
 
-pub type Booklet { kind: Kind, job: Job, layout: Layout }
+pub type Booklet { kind: Kind, job: Job, legend: Block?, layout: Layout }
 
-pub fn Booklet.new(kind: Kind, take job: Job) -> Booklet {
+// A legend goes at the foot of every page.
+pub fn Booklet.new(kind: Kind, take job: Job, take legend: Block? = none) -> Booklet {
   room = Area {
     width: job.paper.width - margin * 2,
-    height: job.paper.height - margin * 2 - footer_height,
+    height: job.paper.height - margin * 2 - footer_height - (legend?.size.height else 0),
   }
 
-  Booklet { kind, job, layout: Layout(room) }
+  Booklet { kind, job, legend, layout: Layout(room) }
 }
+
+pub fn Booklet.room(self) -> Area { @layout.room }
+
+pub fn Booklet.add(edit self, take block: Block) { @layout.add(block) }
 
 // Adds a strip of the sheet, across the page.
 pub fn Booklet.add_section(edit self, section: Section) {
@@ -87,14 +96,21 @@ pub fn Booklet.pages(self) -> List<Page> {
 fn Booklet.draw_page(self, index: Int) -> Text {
   width = number(@job.paper.width)
   height = number(@job.paper.height)
+  baseline = number(@job.paper.height - margin * 2 - 1)
   footer = "{@kind.title}, seed {@job.seed}, page {index + 1} of {@layout.page_count()}"
+  legend: Html = if @legend is some(block) {
+    "<g transform='translate(0 {number(@layout.room.height)})'>{block.svg}</g>\n"
+  } else {
+    ""
+  }
+
   document: Html = """
     <svg xmlns='http://www.w3.org/2000/svg' width='{width}mm' height='{height}mm' viewBox='0 0 {width} {height}'>
     <title>{footer}</title>
     {sheet.style}
     {style}
     {picture.definitions()}<g transform='translate({number(margin)} {number(margin)})'>
-    {@layout.draw_page(index)}<text class='footer' y='{number(@layout.room.height + 5)}'>{footer}</text>
+    {@layout.draw_page(index)}{legend}<text class='footer' y='{baseline}'>{footer}</text>
     </g>
     </svg>
 

@@ -11,11 +11,11 @@ table Unit   | symbol: Str | step: Mm {
 
 pub type CubeSize { amount: Amount, unit: Unit }
 
-CubeSize is Shown {
+pub CubeSize is Shown {
   fn text(self) -> Text { "{@times(1)}{@unit.symbol}" }
 }
 
-CubeSize is FromText {
+pub CubeSize is FromText {
   misfit = "must be from 5mm to 100mm, with up to four decimals, as in 20mm or 0.75in"
 
   fn read(text: Str) -> CubeSize? {

@@ -3,7 +3,9 @@ import cli
 import io
 import shlex
 import system
+import ./bench
 import ./booklet { Job, Paper }
+import ./cube_size { CubeSize }
 import ./cutter
 import ./designer { Design, PieceCount, Rejected }
 import ./folder
@@ -24,14 +26,17 @@ data Options {
   seed: u64?,  // which puzzle to make; by default, a new one each time
   out: cli.File?,  // save the SVG here, instead of printing it
   pages: cli.File?,  // save pages to print in this new or empty folder, instead of one sheet
-  paper: Paper?,  // the size of the pages; by default, a4
+  paper: Paper?,  // the size of the pages, a4 by default
+  // add full-size gluing templates for cubes of 5mm to 100mm, as in 20mm or 0.75in
+  cube: CubeSize?,
   max_cuts: CutCount = usual_max_cuts,  // give up after this many cuts
   time_limit: Duration = usual_time_limit,  // give up after this long, even in the middle of a cut
   allow_tipping: Bool,  // accept a top-heavy solid, or a puzzle that may tip when it's finished
 }
   where solid is none or plan is none, "give a SOLID or a --plan, but not both",
     pages is none or out is none, "give --pages or --out, but not both",
-    paper is none or pages is not none, "--paper needs --pages"
+    paper is none or pages is not none, "--paper needs --pages",
+    cube is none or pages is not none, "--cube needs --pages"
 
 Options is cli.Cli {
   solid as "SOLID",
@@ -39,7 +44,8 @@ Options is cli.Cli {
   seed as "-s --seed N",
   out as "-o --out FILE",
   pages as "--pages FOLDER",
-  paper as "--paper"
+  paper as "--paper",
+  cube as "--cube SIZE"
 }
 
 type Failure = no_puzzle(Text) | bad_request(Text) | write_failed(Text)
@@ -142,7 +148,7 @@ fn folder_failure(name: cli.File, problem: folder.Problem) -> Failure {
 fn run(options: Options) {
   // Nobody gets the sheet or the pages for a puzzle that tips without asking for it.
   claim before sheet.draw(drawn, _) { options.allow_tipping or drawn.stands() }
-  claim before pages.draw(drawn, _) { options.allow_tipping or drawn.stands() }
+  claim before pages.draw(drawn, _, _) { options.allow_tipping or drawn.stands() }
 
   is_unsafe = would_overwrite_plan(options) catch e { fail Failure.bad_request("{e}") }
   if is_unsafe { fail Failure.bad_request("--out would overwrite the plan") }
@@ -167,7 +173,9 @@ fn run(options: Options) {
   command = "cubecut {recipe}"
   if options.pages is some(name) {
     job = Job { paper: options.paper else :a4, command, seed }
-    folder.save(name, pages.draw(puzzle, job)) catch e { fail folder_failure(name, e) }
+    folder.save(name, pages.draw(puzzle, job, options.cube)) catch e {
+      fail folder_failure(name, e)
+    }
   } else {
     svg = sheet.draw(puzzle, command)
     io.save_or_print(options.out?.path(), add => add(svg)) catch e {
@@ -179,6 +187,7 @@ fn run(options: Options) {
   io.print_error(
     "{command}: cut {(rejected.total() + 1).with_commas()} fits in just one way{earlier}"
   )
+  if options.cube is some(size) { io.print_error(bench.summary(puzzle, size)) }
 }
 
 fn report_error(exit_code: u8, message: Str) -> u8 {

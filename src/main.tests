@@ -235,6 +235,33 @@ test "--pages fills a missing or empty folder, and reports the same command" wit
   })
 }
 
+test "--cube adds bench pages, and their summary is a second line" with scenarios {
+  (puzzle, options, summary) = each(
+    ("-s 1", "--cube 20mm", "27 cubes of 20 mm, 23 glue joints, finished 60 x 60 x 60 mm"),
+    (
+      "chair -s 0",
+      "--cube 0.75in --paper letter",
+      "28 cubes of 0.75 in, 25 glue joints, finished 2.25 x 2.25 x 3.75 in",
+    ),
+    (
+      "4x3x2 -s 1",
+      "--cube 100mm",
+      "24 cubes of 100 mm, 24 glue joints, finished 400 x 300 x 200 mm",
+    ),
+    (
+      "--plan hollow.txt -s 1",
+      "--cube 19.050mm",
+      "26 cubes of 19.05 mm, 22 glue joints, finished 57.15 x 57.15 x 57.15 mm",
+    ),
+  )
+  with_tool(() => {
+    write_file("hollow.txt", "###\n###\n###\n\n###\n#.#\n###\n\n###\n###\n###\n")
+    expect run_command("{puzzle} --pages out {options}")
+      == CommandResult { stderr: "{run_command(puzzle).stderr}{summary}\n" }
+    expect read_file("out/bench-001.svg") is some(svg) and svg.contains(">{summary}<")
+  })
+}
+
 test "the paper is A4 unless it's letter" with scenarios {
   (option, width) = each(("", "210"), ("--paper a4", "210"), ("--paper letter", "215.9"))
   with_tool(() => {
@@ -250,6 +277,10 @@ test "a bad use of the options for pages exits with 2, and names the option" wit
     ("--pages old.svg", "--pages"),
     ("--pages out --paper a3", "--paper"),
     ("--paper a4", "--paper"),
+    ("--pages out --cube 4in", "--cube"),
+    ("--pages out --cube 20", "--cube"),
+    ("--pages out --cube -20mm", "--cube"),
+    ("--cube 20mm", "--cube"),
   )
   with_tool(() => {
     refused = run_command("-s 1 {arguments}")

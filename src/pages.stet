@@ -1,5 +1,7 @@
 // Lays out the puzzle as sets of pages to print.
+import ./bench
 import ./booklet { Booklet, Job, Page }
+import ./cube_size { CubeSize }
 import ./grid { Cube }
 import ./layers
 import ./parts { Part }
@@ -7,9 +9,15 @@ import ./picture
 import ./puzzle { Puzzle }
 import ./sheet
 
-pub fn draw(design: Puzzle, job: Job) -> List<Page> {
+// There are bench pages only if the cubes have a size.
+pub fn draw(design: Puzzle, job: Job, cube: CubeSize? = none) -> List<Page> {
   pieces = parts.of(design)
-  puzzle_pages(design.target.cubes, pieces, job) + answer_pages(design, pieces, job)
+  var drawn = puzzle_pages(design.target.cubes, pieces, job)
+  if cube is some(size) {
+    drawn += bench.pages(pieces, size, bench.summary(design, size), job)
+  }
+
+  drawn + answer_pages(design, pieces, job)
 }
 
 // These are given away, so this isn't handed the steps.

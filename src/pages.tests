@@ -1,4 +1,6 @@
 import ./designer
+import ./order
+import ./sliding
 import ./solid { Solid }
 
 fn design_of(target: Solid, piece_count: designer.PieceCount, seed: u64) -> Puzzle {
@@ -42,4 +44,29 @@ test "a command that's too long for a page runs on to the next" {
   command = "§".repeat(10_000)
   pages = draw(design_of(solid.parse("2x2x2"), 2, 1), Job { ..usual_job(), command })
   expect pages.size == 4 and counts(pages, "§").sum() == 20_000
+}
+
+fn only(pages: [Page], is_answer: Bool) -> List<Page> {
+  pages.filter(page => page.name.starts_with("answer") == is_answer)
+}
+
+test "only the answer pages change when the same pieces go in other places, in another order" {
+  size = CubeSize.read("20mm")
+  var reordered = 0
+  for seed in 0..10 {
+    design = design_of(solid.parse("3x3x3"), 5, u64(seed))
+    upside_down = design.steps.map(step => {
+      step.cubes.map(cube => Cube { x: 2 - cube.x, y: cube.y, z: 2 - cube.z })
+    })
+
+    // Some puzzles can't be built that way up.
+    steps = order.find(upside_down) else continue
+    if sliding.pieces_of(steps) != upside_down { reordered += 1 }
+    first = draw(design, usual_job(), size)
+    second = draw(Puzzle(design.target, steps), usual_job(), size)
+    expect only(first, false) == only(second, false)
+    expect only(first, true) != only(second, true)
+  }
+
+  expect reordered >= 5
 }

@@ -137,12 +137,12 @@ pub fn Deck.rows(self) -> List<Section> {
   rows
 }
 
+pub fn heading(name: Str, note: Str) -> Html {
+  "<text class='heading' y='26'>{name}</text>\n<text class='note' y='49'>{note}</text>\n"
+}
+
 fn Deck.headed(self, cards: [Html]) -> Html {
-  """
-    <text class='heading' y='26'>{@heading}</text>
-    <text class='note' y='49'>{@note}</text>
-    {@framed(cards, heading_height)}
-    """
+  "{heading(@heading, @note)}{@framed(cards, heading_height)}"
 }
 
 fn Deck.framed(self, cards: [Html], top: Int) -> List<Html> {
