@@ -346,7 +346,8 @@ def cube_corners(sheet):
 
 
 def read_styles(sheet):
-    rules = re.findall(r"(\S+) \{(.*?)\}", sheet.find("{*}style").text)
+    css = "".join(style.text for style in sheet.findall("{*}style"))
+    rules = re.findall(r"(\S+) \{(.*?)\}", css)
     return {name: dict(re.findall(r"([\w-]+): ([^;]*\w)", body)) for name, body in rules}
 
 
@@ -490,64 +491,69 @@ def check_both_ways(arguments, cube_count):
     SEEN.update(["recut" if tips else "kept"])
 
 
-# The hook stands as one piece, but the puzzles that are cut from it tip.
-with open("hook.txt", "w") as plan:
-    plan.write("###\n###\n\n#..\n#..\n\n###\n##.\n")
+def main():
+    # The hook stands as one piece, but the puzzles that are cut from it tip.
+    with open("hook.txt", "w") as plan:
+        plan.write("###\n###\n\n#..\n#..\n\n###\n##.\n")
 
-for seed in range(5):
-    for solid, cube_count in [
-        ("2x2x2", 8), ("3x3x3", 27), ("3x3x3 -p 6", 27), ("6x5x1", 30), ("4x3x2", 24),
-        ("pyramid", 35), ("stairs", 30), ("chair", 28), ("arch", 32), ("well", 36),
-        ("--plan hook.txt --allow-tipping", 13),
-    ]:
-        check(f"{solid} -s {seed}", cube_count)
+    for seed in range(5):
+        for solid, cube_count in [
+            ("2x2x2", 8), ("3x3x3", 27), ("3x3x3 -p 6", 27), ("6x5x1", 30), ("4x3x2", 24),
+            ("pyramid", 35), ("stairs", 30), ("chair", 28), ("arch", 32), ("well", 36),
+            ("--plan hook.txt --allow-tipping", 13),
+        ]:
+            check(f"{solid} -s {seed}", cube_count)
 
-# Commands that are too long for one line, with narrow, wide and spelled-out characters.
-for name in "a-hook-for-the-workshop-wall-" * 7, "W" * 255, "木" * 85, "\x01" * 255:
-    os.link("hook.txt", name)
-    check(f"--plan {name} -s 1 --allow-tipping", 13)
-check(f"--plan {'./' * 400}hook.txt -s 1 --allow-tipping", 13)
-check(f"pyramid -s {2**64 - 1} --max-cuts {2**63 - 1} --time-limit 1000h", 35)
+    # Commands that are too long for one line, with narrow, wide and spelled-out characters.
+    for name in "a-hook-for-the-workshop-wall-" * 7, "W" * 255, "木" * 85, "\x01" * 255:
+        os.link("hook.txt", name)
+        check(f"--plan {name} -s 1 --allow-tipping", 13)
+    check(f"--plan {'./' * 400}hook.txt -s 1 --allow-tipping", 13)
+    check(f"pyramid -s {2**64 - 1} --max-cuts {2**63 - 1} --time-limit 1000h", 35)
 
-# Each of these has an order in which every piece balances alone, but some fall together.
-for solid, cube_count, seed in ("3x3x3", 27, 128), ("3x3x3", 27, 137), ("stairs", 30, 43):
-    check_both_ways(f"{solid} -s {seed}", cube_count)
-
-# Tall and overhanging solids are the likeliest to fall.
-for seed in range(6, 26):
-    for solid, cube_count in ("3x2x4", 24), ("chair", 28), ("arch", 32):
+    # Each of these has an order in which every piece balances alone, but some fall together.
+    for solid, cube_count, seed in ("3x3x3", 27, 128), ("3x3x3", 27, 137), ("stairs", 30, 43):
         check_both_ways(f"{solid} -s {seed}", cube_count)
 
-# A move from behind is rare.
-check("arch -s 5", 32)
+    # Tall and overhanging solids are the likeliest to fall.
+    for seed in range(6, 26):
+        for solid, cube_count in ("3x2x4", 24), ("chair", 28), ("arch", 32):
+            check_both_ways(f"{solid} -s {seed}", cube_count)
 
-# This one has more than 64 cubes, which is more than one word of the program's bit masks.
-check("5x5x3 -p 5 -s 1", 75)
+    # A move from behind is rare.
+    check("arch -s 5", 32)
 
-# The largest puzzle is too much for this script's plain search, but it can follow the steps.
-check("5x5x5 -p 12 -s 1", 125, recount=False)
+    # This one has more than 64 cubes, which is more than one word of the program's bit masks.
+    check("5x5x3 -p 5 -s 1", 75)
 
-# The longest, flattest and tallest solids are the hardest to fit in their cards.
-for sides in (62, 2, 1), (31, 2, 2), (11, 11, 1):
-    for size in sorted(set(itertools.permutations(sides))):
-        check(f"{'x'.join(map(str, size))} -p 2 -s 1", math.prod(size))
+    # The largest puzzle is too much for this script's plain search, but it can follow the steps.
+    check("5x5x5 -p 12 -s 1", 125, recount=False)
 
-# Solids whose layers are hidden in one view, or hard to lay out, and a block in a margin of gaps.
-for name, layers in {
-    "hollow": ["### ### ###", "### #.# ###", "### ### ###"],
-    "notch": [".### #### ####", "#### #### ####"],
-    "tray": ["####. ##### ##### .####"],
-    "tower": ["## ##"] * 30 + ["## #."],
-    "mast": ["# #"] + ["# ."] * 121 + ["# #"],
-    "wall": ["#" * 62, "#" * 61],
-    "beam": ["#" * 122, "##" + "." * 119 + "#"],
-    "pier": ["# " * 122, "# # " + ". " * 119 + "#"],
-    "block": ["... ... ...", "... .## .##", "... .## .##"],
-}.items():
-    text = "\n\n".join("\n".join(layer.split()) for layer in layers)
-    with open(name, "w") as plan:
-        plan.write(text)
-    check(f"--plan {name} -p 2 -s 1", text.count("#"))
+    # The longest, flattest and tallest solids are the hardest to fit in their cards.
+    for sides in (62, 2, 1), (31, 2, 2), (11, 11, 1):
+        for size in sorted(set(itertools.permutations(sides))):
+            check(f"{'x'.join(map(str, size))} -p 2 -s 1", math.prod(size))
 
-print(dict(SEEN))
-assert set(SEEN) == {*SIDES, "warned", "steady", "recut", "kept"}
+    # Solids whose layers are hidden in one view, or hard to lay out, and a block in a margin of gaps.
+    for name, layers in {
+        "hollow": ["### ### ###", "### #.# ###", "### ### ###"],
+        "notch": [".### #### ####", "#### #### ####"],
+        "tray": ["####. ##### ##### .####"],
+        "tower": ["## ##"] * 30 + ["## #."],
+        "mast": ["# #"] + ["# ."] * 121 + ["# #"],
+        "wall": ["#" * 62, "#" * 61],
+        "beam": ["#" * 122, "##" + "." * 119 + "#"],
+        "pier": ["# " * 122, "# # " + ". " * 119 + "#"],
+        "block": ["... ... ...", "... .## .##", "... .## .##"],
+    }.items():
+        text = "\n\n".join("\n".join(layer.split()) for layer in layers)
+        with open(name, "w") as plan:
+            plan.write(text)
+        check(f"--plan {name} -p 2 -s 1", text.count("#"))
+
+    print(dict(SEEN))
+    assert set(SEEN) == {*SIDES, "warned", "steady", "recut", "kept"}
+
+
+if __name__ == "__main__":
+    main()
