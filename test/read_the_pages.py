@@ -2,18 +2,27 @@
 """Measures the built program's pages as they'd be printed, and compares them with its sheet.
 
 read_the_sheet.py checks what the sheet's cards show, so a card here only has to be the same one.
+The templates are glued up from where their squares and numbers are on the paper.
 """
+import collections
 import itertools
+import math
 import os
+import re
 import shutil
 import subprocess
 import xml.etree.ElementTree as ElementTree
+from decimal import Decimal
 
 from read_the_sheet import (
-    box, check_packed, cube_corners, marks, numbers, read_styles, transformed, with_class,
+    box, check_packed, cube_corners, cubes_in, marks, numbers, read_part, read_styles, transformed,
+    with_class,
 )
 
 PAPERS = {"a4": (210, 297), "letter": (215.9, 279.4)}
+
+# How often each kind of template has been checked, so that none goes untried.
+SEEN = collections.Counter()
 
 
 def kind(element):
@@ -125,19 +134,131 @@ def check_same_cards(sheet, puzzle, answer):
             check_packed(boxes, page.box(card), "a layer")
 
 
-def check(arguments, paper):
-    print(arguments[:100], paper, flush=True)
+def is_close(a, b):
+    return abs(a - b) < 1e-6
+
+
+def number_at(page, template, axis, span):
+    """Reads the one number that's in line with a square, across (0) or down (1) the paper."""
+    low, high = span
+    [number] = [
+        int(text.text)
+        for text in with_class(template, "number")
+        if low < sum(page.box(text)[axis]) / 2 < high
+    ]
+    return number
+
+
+def read_template(page, template, edge):
+    """Returns the column and row of each cube, and those that have a dot."""
+    squares = template.findall(".//{*}rect")
+    inked = [page.box(text) for text in template.findall(".//{*}text") if text.text]
+    inked += [[(low + 1e-6, high - 1e-6) for low, high in page.box(each)] for each in squares]
+    check_packed(inked, [(0, math.inf)] * 2, "a square or label")
+
+    dots = [[sum(span) / 2 for span in page.box(dot)] for dot in template.findall(".//{*}circle")]
+    cubes, dotted, origins = [], [], []
+    for square in squares:
+        if square.get("fill") == "none":
+            continue
+        (left, right), (top, bottom) = spans = page.box(square)
+        assert is_close(right - left, edge) and is_close(bottom - top, edge), "not at true size"
+        column, row = (number_at(page, template, axis, span) for axis, span in enumerate(spans))
+        origins.append((left - column * edge, bottom + row * edge))
+        cubes.append((column, row))
+        dotted += [(column, row) for x, y in dots if left < x < right and top < y < bottom]
+
+    assert cubes, "a part has no cube"
+    assert len(dotted) == len(dots), "a dot isn't on a cube"
+    assert all(is_close(math.dist(origin, origins[0]), 0) for origin in origins), (
+        "the numbers don't run to the right and away from the front"
+    )
+    return cubes, dotted
+
+
+def count_joints(piece):
+    return sum(math.dist(a, b) == 1 for a, b in itertools.combinations(piece, 2))
+
+
+def check_templates(bench, pieces, edge, paper):
+    """Gluing the templates makes each piece just as it's posed on its card."""
+    glued, dots, layers = collections.defaultdict(list), collections.defaultdict(list), []
+    for page in bench:
+        found = with_class(page.body, "template")
+        corners = [page.on_paper([(0, 0)], template)[::-1] for template in found]
+        assert corners == sorted(corners), "the templates aren't in reading order"
+        for template in found:
+            label, detail = (text.text or "" for text in template.findall("{*}text"))
+            letter, layer = re.fullmatch(r"Piece (\w), layer (\d+) \(.+\)", label).groups()
+            joints = [] if letter in glued else [str(count_joints(pieces[letter]))]
+            assert re.findall(r"(\d+) glue joints", detail) == joints
+
+            z = int(layer) - 1
+            cubes, dotted = read_template(page, template, edge)
+            glued[letter] += [(column - 1, row - 1, z) for column, row in cubes]
+            dots[letter] += [(column - 1, row - 1, z) for column, row in dotted]
+            layers.append(((letter, z), re.findall(r"part (\d+) of (\d+)", detail)))
+
+    assert list(glued) == list(pieces)
+    for letter, piece in pieces.items():
+        assert sorted(glued[letter]) == sorted(piece), "a cube is missing, doubled or misplaced"
+        stacked = [(x, y, z) for x, y, z in piece if (x, y, z - 1) in piece]
+        assert sorted(dots[letter]) == sorted(stacked), "a dot is wrong or missing"
+        SEEN.update(["dotted" if dots[letter] else "flat"])
+
+    assert layers == sorted(layers, key=lambda entry: entry[0]), "the layers are out of order"
+    for (letter, z), entries in itertools.groupby(layers, key=lambda entry: entry[0]):
+        parts = [part for _, part in entries]
+        SEEN.update(["whole" if len(parts) == 1 else "split"])
+        if parts != [[]]:
+            assert parts == [[(str(index + 1), str(len(parts)))] for index in range(len(parts))]
+            spans = box([cube[:2] for cube in pieces[letter] if cube[2] == z])
+            width, depth = ((high - low + 1) * edge for low, high in spans)
+            across, down = PAPERS[paper]  # The margins, labels and legend take some of this.
+            assert width > across - 27 or depth > down - 57, "a layer that fits is split"
+
+
+def check_bench(bench, sheet, size, paper):
+    """Returns the summary that the pieces on the sheet call for."""
+    amount, unit = Decimal(size[:-2]), size[-2:]
+    pieces = {letter: cubes for letter, (_, cubes) in map(read_part, with_class(sheet, "part"))}
+    check_templates(bench, pieces, float(amount) * {"mm": 1, "in": 25.4}[unit], paper)
+    for page in bench:
+        [ruler] = with_class(page.body, "ruler")
+        (left, right), (top, bottom) = page.box(ruler)
+        assert is_close(right - left, 100) and top == bottom
+        for start in "100 mm", "Dots get glue":
+            assert any(words.startswith(start) for words in page.words)
+        legend = [each for each in page.parents[ruler] if each is not ruler]
+        check_packed([page.box(each) for each in legend], [(0, math.inf)] * 2, "the legend")
+        assert not page.body.findall(".//{*}use"), "a bench page has a picture"
+
+    target = cubes_in(with_class(sheet.find(".//*[@id='target']"), "picture")[0])
+    sides = " x ".join(f"{(amount * (high + 1)).normalize():f}" for _, high in box(target))
+    joints = sum(map(count_joints, pieces.values()))
+    cubes = f"{len(target)} cubes of {amount.normalize():f} {unit}"
+    summary = f"{cubes}, {joints} glue joints, finished {sides} {unit}"
+    assert summary in bench[0].words
+    return summary
+
+
+def check(arguments, paper, size):
+    print(arguments[:100], paper, size, flush=True)
     program = [os.environ["PROGRAM"], *arguments.split()]
     plain = subprocess.run(program, capture_output=True, text=True, check=True)
-    options = ["--pages", "pages", "--paper", paper]
+    options = ["--pages", "pages", "--paper", paper, "--cube", size]
     run = subprocess.run(program + options, capture_output=True, text=True, check=True)
-    assert (run.stdout, run.stderr) == ("", plain.stderr)
 
     command = plain.stderr.rpartition(": cut ")[0]
     seed = command.partition(" --seed ")[2].split()[0]
-    puzzle, answer = (read_set(name, seed, command, paper) for name in ("puzzle", "answer"))
-    assert len(os.listdir("pages")) == len(puzzle) + len(answer)
-    check_same_cards(ElementTree.fromstring(plain.stdout), puzzle, answer)
+    puzzle, bench, answer = (
+        read_set(name, seed, command, paper) for name in ("puzzle", "bench", "answer")
+    )
+    assert len(os.listdir("pages")) == len(puzzle) + len(bench) + len(answer)
+    sheet = ElementTree.fromstring(plain.stdout)
+    check_same_cards(sheet, puzzle, answer)
+    summary = check_bench(bench, sheet, size, paper)
+    assert (run.stdout, run.stderr) == ("", f"{plain.stderr}{summary}\n")
     shutil.rmtree("pages")
 
 
@@ -147,8 +268,10 @@ def write_plan(name, layers):
 
 
 SOLIDS = ["2x2x2", "3x3x3", "6x5x1", "3x2x4", "4x4x4", "pyramid", "stairs", "chair", "arch", "well"]
-for seed, (solid, paper) in enumerate(itertools.product(SOLIDS, PAPERS)):
-    check(f"{solid} -s {seed}", paper)
+# Three cubes of 61.1666 mm just fit across A4, and three of 74.3 mm just fit down a letter page.
+SIZES = ["5mm", "0.75in", "19.0501mm", "1.2345in", "61.1666mm", "61.1667mm", "74.3mm", "100mm"]
+for seed, (solid, paper, size) in enumerate(itertools.product(SOLIDS, PAPERS, SIZES)):
+    check(f"{solid} -s {seed % 10}", paper, size)
 
 # Layers that are too wide, too deep or too many for one page.
 PLANS = {
@@ -157,13 +280,16 @@ PLANS = {
     "mast": ["# #"] + ["# ."] * 121 + ["# #"],
     "zigzag": ["# " * 24 + "#" * 21] + ["# " + ". " * 24] * 20,
 }
-for paper in PAPERS:
+for paper, size in ("a4", "5mm"), ("a4", "3.937in"), ("letter", "20mm"):
     for name, layers in PLANS.items():
         write_plan(name, layers)
-        check(f"--plan {name} -p 2 -s 1 --allow-tipping", paper)
-    check("5x5x5 -p 12 -s 1", paper)
-    check("2x2x31 -p 2 -s 1", paper)
+        check(f"--plan {name} -p 2 -s 1 --allow-tipping", paper, size)
+    check("5x5x5 -p 12 -s 1", paper, size)
+    check("2x2x31 -p 2 -s 1", paper, size)
 
     # Commands that take many lines, and more than a page.
-    check(f"--plan {'./' * 2000}beam -p 2 -s 1 --allow-tipping", paper)
-    check(f"{'0' * 20000}3x3x3 -s {2**64 - 1}", paper)
+    check(f"--plan {'./' * 2000}beam -p 2 -s 1 --allow-tipping", paper, size)
+    check(f"{'0' * 20000}3x3x3 -s {2**64 - 1}", paper, size)
+
+print(dict(SEEN))
+assert set(SEEN) == {"dotted", "flat", "whole", "split"}
