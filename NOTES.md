@@ -61,14 +61,16 @@
   solid's layers run on to further pages, a row at a time. They all shrink if one is too big for a page.
 - Each set's first page gives the command. One of many thousands of characters runs on to the next page.
 - A template's rows and columns are numbered from 1, from the front left corner of the whole piece. It shows
-  that piece's whole outline if that fits on a page, and otherwise just the rows and columns that it needs.
+  all of that piece's rows and columns if they fit on a page, and otherwise just those that it needs.
 - A layer that's too big for a page is split between cubes, into parts that go from the front left. A part
   with no cube is left out.
 - A template counts layers from 1, and also gives the card's name for it, as in "layer 2 (+1)".
-- `--cube` takes digits and a point, as in `.75in`, with no sign or space. A fifth decimal is refused even
-  if it's 0.
+- `--cube` may start with its point, as in `.75in`, and has no sign or space. A fifth decimal is refused
+  even if it's 0.
+- A piece's first template gives its number of glue joints, which are the faces that its cubes share.
 - A hidden file makes a folder "not empty" too. A `--pages` that names a file exits with 2.
-- Missing folders above `--pages` are created, and stay if the write then fails.
+- Missing folders above `--pages` are created, and stay if the write then fails. If the disk fails just
+  after the pages appear, they're taken back, and the message says so if even that fails.
 - The pages are written in a hidden folder beside `--pages`, which then takes its place in one step. So an
   empty folder that can't be replaced, such as the top of a disk or another user's, exits with 3. A killed
   run may leave the hidden folder, which the next run removes.

@@ -2,9 +2,9 @@
 
 Cuts a small solid into a block puzzle that you can glue from wooden cubes. It recuts until the pieces
 fit in just one way, can be slid into place one at a time, and stand when they're all in. The result is
-one SVG sheet. It has the solid layer by layer, unless that's a plain block, then each piece from two
-sides and layer by layer, and then the answer step by step. A sprawling piece shrinks to fit its card, so
-it may need zooming, and so may a solid that's over 62 cubes wide.
+one SVG sheet, or a folder of pages to print. It has the solid layer by layer, unless that's a plain
+block, then each piece from two sides and layer by layer, and then the answer step by step. A sprawling
+piece shrinks to fit its card, so it may need zooming, and so may a solid that's over 62 cubes wide.
 
 Build it with `stet release -o out/cubecut`, and then:
 
@@ -22,11 +22,31 @@ A solid has up to 125 cubes, and a puzzle has 2 to 12 pieces. Most take well und
 pieces nearly always fit in several ways, as with a 4x4x4 cube in 12, so the search gives up after
 20,000 cuts (`--max-cuts`) or a minute (`--time-limit`), even in the middle of a cut. The limits never
 change which puzzle a seed gives. It exits with 1 if it gave up, 2 for a bad request, and 3 if it couldn't
-write the sheet.
+write the sheet or the pages.
 
 A top-heavy solid is refused, and a puzzle that would tip when finished is recut, though an earlier step
 may still say "Steady it". `--allow-tipping` turns off both. To remake an older sheet's puzzle that tips,
 add it to the command on that sheet.
+
+## Pages to print
+
+    out/cubecut chair --pages chair                             # A4 pages, in the folder chair
+    out/cubecut --pages gift --paper letter --cube 0.75in       # with templates for 3/4 inch cubes
+
+`--pages` saves one SVG file for each page, in place of the sheet, and never changes the puzzle. The folder
+has to be missing or empty, and gets all of the pages or none. An empty one is replaced, so after
+`--pages .` type `cd .` to see them.
+- `puzzle-001.svg` and on are to give away. They have the solid and the pieces.
+- `bench-001.svg` and on come only with `--cube`, which is a cube's edge, from `5mm` to `100mm`, with up
+  to four decimals and then `mm` or `in`. They have a full-size template for each layer of each piece.
+- `answer-001.svg` and on have the steps and the finished puzzle.
+
+Print at actual size, and measure the 100 mm line on a bench page. Put a cube on each colored square. A dot
+means that the cube is glued to one beneath it, and the row and column numbers line up the layers, and the
+parts of a layer that's too big for a page. The first bench page, and a second line on standard error, say
+what you'll need:
+
+    27 cubes of 20 mm, 23 glue joints, finished 60 x 60 x 60 mm
 
 ## What's checked on every run
 The cutter and the search for an order aren't proved. Instead, each design is checked before it's drawn,
@@ -53,6 +73,11 @@ These are about calls that finish. It isn't proved that the program can't panic.
   out the layer plans and the drawings of the steps.
 - The tests for joined cubes, a plain block, the same shape, touching and a cube in a piece's way each
   miss nothing, and raise no false alarm.
+- When a posed piece is divided into templates, each of its cubes is on exactly one, in its own row, column
+  and layer, and no other cube is. No template is empty, or has more rows or columns than it's allowed. The
+  test for a dot says yes just if the piece has a cube directly beneath. Drawing them is only tested.
+- The spaces that are set aside for a page's cards and templates don't overlap or run off it. That each
+  drawing keeps to its space, and the size of the margin, are only tested.
 
 ## What's only tested
 - That good designs are found and accepted, and that a count other than one is right. The count is
@@ -68,3 +93,8 @@ These are about calls that finish. It isn't proved that the program can't panic.
   layers, the arrows, the "Steady it" warnings, the squares on the table and the Finished card, and that
   each drawing stays in its card and clear of the others. The width of text is an estimate, since fonts
   differ.
+- The pages. test/read_the_pages.py checks that their cards are the sheet's, and measures the margins, the
+  text and the overlaps. It glues up each piece from the templates' squares and numbers, and checks their
+  true size, the dots, the joints and the summary.
+- That the puzzle and bench pages stay the same when the same pieces go in other places, in another order.
+- That a folder gets all the pages or none, through a kill, a power cut, a failing disk or two runs at once.
