@@ -1,8 +1,9 @@
 # Notes
 
 ## Open questions about the spec
-- The first puzzle page and the first bench page give the command, as the ticket asks, so anyone who has
-  cubecut can make the answer from them. Should pages that are given away leave it out, and the seed too?
+- Each set's first page is meant to give the command, but `--last 4` tells anyone who reads it which piece
+  goes in last, against rule 14. So with `--last`, only the answer pages give the command. Is that right, or
+  would you rather have it on the puzzle and bench pages too, hint and all?
 
 ## Rules that must always hold
 1. The pieces fill the solid exactly: no gap, no overlap, and nothing sticks out.
@@ -19,15 +20,18 @@
 12. A count that was cut short is never taken for "just one way".
 13. Cubes glued as the templates show make exactly the checked pieces, at true size: none missing, doubled
     or mirrored.
-14. The puzzle and bench pages never give away where a piece goes, or when.
+14. The puzzle and bench pages never give away where a piece goes, or when. It's fine that someone could
+    run cubecut to get the answer, since they've chosen to see it.
 15. A folder gets all the pages of one puzzle, or none.
+16. With `--last N`, the final step always puts in a piece of exactly N cubes.
+17. Without `--last`, every seed gives exactly what it gave before there was such an option.
 
 ## Other rules
 - Only the solid's rotations are symmetries. If the pieces can also build the mirror image of the answer,
   and no rotation gives that, it's a second way and the cut is rejected.
 - A solid has up to 125 cubes, and a puzzle has 2 to 12 pieces.
 - "Irregular" means that no piece is a plain bar, slab or block, so each has at least three cubes. The
-  pieces' sizes are roughly equal.
+  pieces' sizes are roughly equal, apart from the one that `--last` asks for.
 - A piece moves along one of the grid's axes, from outside the solid, and the others stay still.
 - A step says "Steady it" if anything that's been built so far could tip when the hands let go. That
   counts each piece's weight on the ones below it, but not friction or wedging from the side, and the
@@ -38,7 +42,10 @@
 - A solid that would tip even as one piece is refused as top-heavy, after every other refusal.
   `--allow-tipping` turns off both this and the rejection, and comes last in the reported command.
 - Of the possible orders, the one with the fewest such steps is chosen, and then the one with the fewest
-  moves from the left or from behind, which are harder to see.
+  moves from the left or from behind, which are harder to see. With `--last N`, the choice is among the
+  orders that end with any piece of N cubes, and a cut that has none "couldn't be slid together".
+- With `--last`, a solid that's too small for its pieces is refused in words that name `--last`, and a run
+  that gives up suggests another `--last`, even if it only ran out of time.
 - Pieces are lettered by size and shape, and posed by shape alone, so their cards don't spoil the answer.
 - A sprawling piece shrinks to fit its card.
 - Unless the solid is a plain block, its layers are drawn ahead of the pieces, in its one wood color and
@@ -60,6 +67,8 @@
 - Cards and templates keep their order, in rows, and share a page where they fit. No card is split, but the
   solid's layers run on to further pages, a row at a time. They all shrink if one is too big for a page.
 - Each set's first page gives the command. One of many thousands of characters runs on to the next page.
+  With `--last`, the puzzle and bench pages leave out the whole command, since the rest of it would make a
+  different puzzle.
 - A template's rows and columns are numbered from 1, from the front left corner of the whole piece. It shows
   all of that piece's rows and columns if they fit on a page, and otherwise just those that it needs.
 - A layer that's too big for a page is split between cubes, into parts that go from the front left. A part
