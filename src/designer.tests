@@ -1,3 +1,5 @@
+import codec
+import sha256 { sha256 }
 import ./grid { Cube }
 import ./samples { shape }
 import ./sliding
@@ -38,6 +40,21 @@ test "a seed always gives the same design, and another seed gives another" {
   steps = design_block("3x3x3", 5, 1).puzzle.steps
   expect design_block("3x3x3", 5, 1).puzzle.steps == steps
   expect design_block("3x3x3", 5, 2).puzzle.steps != steps
+}
+
+// The command on a printed sheet has to go on making that sheet's puzzle.
+test "seeds keep the puzzles and the orders that they've always had" {
+  var record = ""
+  for name in ["2x2x2", "3x3x3", "4x3x2", "6x5x1", "pyramid", "stairs", "chair", "arch", "well"] {
+    target = solid.parse(name)
+    for seed in 0..5 {
+      made = design(target, usual_piece_count(target), u64(seed), _ => true)
+      record.add("{made.puzzle.steps} {made.rejected.total()}\n")
+    }
+  }
+
+  expect codec.hex(sha256(record))
+    == "739cfda2048046c14d94818d88c1b1b36660cead2e2049c743fc0054553a501a"
 }
 
 test "it recuts when a cut has several ways" {
