@@ -56,7 +56,7 @@ pub fn design(
       continue
     }
 
-    steps = order.find(pieces, () => give_up_unless(may_go_on, rejected)) else {
+    steps = order.find(pieces, none, () => give_up_unless(may_go_on, rejected)) else {
       rejected.no_order += 1
       continue
     }

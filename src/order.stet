@@ -12,16 +12,20 @@ const tipping_effort = 100
 data Plan { steps: List<Step>, effort: Int }
 
 // Returns the easiest order, or none if there's no order that hands can follow. Each piece is given
-// in its final place.
+// in its final place. With a `last_size`, an order has to end with a piece of that many cubes.
 pub fn find<E>(
   pieces: [List<Cube>],
+  last_size: Int? = none,
   checkpoint: fn() fails E = checkpoints.never_stop,
 ) -> List<Step>? {
   // Whether a piece can go in depends on which others are there, and not on their order. So each
   // round keeps only the easiest plan for each set of pieces.
   var plans = Map<List<Bool>, Plan>()
   plans[List.filled(pieces.size, false)] = Plan { steps: [], effort: 0 }
-  for _ in 0..pieces.size { plans = add_one_piece(pieces, plans, checkpoint) }
+  for round in 0..pieces.size {
+    wanted_size = if round == pieces.size - 1 { last_size } else { none }
+    plans = add_one_piece(pieces, wanted_size, plans, checkpoint)
+  }
 
   complete = try plans.get(List.filled(pieces.size, true))
   complete.steps
@@ -29,6 +33,7 @@ pub fn find<E>(
 
 fn add_one_piece<E>(
   pieces: [List<Cube>],
+  wanted_size: Int?,
   plans: Map<List<Bool>, Plan>,
   checkpoint: fn() fails E,
 ) -> Map<List<Bool>, Plan> {
@@ -38,6 +43,7 @@ fn add_one_piece<E>(
     placed = sliding.placed_by(plan.steps)
     for index, piece in pieces {
       if is_placed[index] { continue }
+      if wanted_size is some(size) and piece.size != size { continue }
 
       // The directions are listed from the easiest to the hardest.
       from = Direction.all.first_where(side => sliding.can_place(piece, side, placed)) else continue

@@ -28,10 +28,28 @@ test "a prop goes in before the piece that would tip without it" {
   expect steps[0].cubes == shape("200")
 }
 
+test "the order ends with a piece of the size that's asked for, even if another is easier" {
+  pieces = shapes("000 001 101 201, 200")
+  steps = find(each(pieces, pieces.reversed()), last_size: 1) else panic("there's an order")
+  expect sliding.pieces_of(steps) == pieces
+}
+
+test "there's no order if no piece of that size can go in last" {
+  stack = shapes("000, 001 002")
+  expect find(stack, last_size: 2) is not none
+  expect find(stack, last_size: each(1, 3)) is none
+}
+
+test "of two pieces of that size, the one that makes the order easier goes last" {
+  pieces = shapes("000 001 101 201, 200, 010")
+  steps = find(each(pieces, pieces.reversed()), last_size: 1) else panic("there's an order")
+  expect sliding.pieces_of(steps) == shapes("200, 000 001 101 201, 010")
+}
+
 type Stopped {}
 
 test "the search for an order can be stopped" {
-  expect find(shapes("002, 000, 001"), () => fail Stopped {}) fails Stopped {}
+  expect find(shapes("002, 000, 001"), checkpoint: () => fail Stopped {}) fails Stopped {}
 }
 
 // Tries every order and every direction.
@@ -44,11 +62,14 @@ fn model_has_order(pieces: [List<Cube>], placed: [Cube]) -> Bool {
 
 type Owner = Int where 0 <= it <= 3
 
-test "an order is found whenever there is one" (owners: [Owner; 12]) {
+fn divided(owners: [Owner; 12]) -> List<List<Cube>> {
   var parts = List.filled(4, List<Cube>())
   for index, cube in grid.block(3, 2, 2) { parts[owners[index]].push(cube) }
-  pieces = parts.filter(part => not part.is_empty())
+  parts.filter(part => not part.is_empty())
+}
 
+test "an order is found whenever there is one" (owners: [Owner; 12]) {
+  pieces = divided(owners)
   found = find(pieces)
   expect (found is not none) == model_has_order(pieces, [])
   if found is some(steps) {
@@ -70,14 +91,20 @@ fn model_faults(steps: [Step]) -> (Int, Int) {
 }
 
 // Tries every way to go on from these steps.
-fn model_fewest_faults(pieces: [List<Cube>], steps: [Step]) -> (Int, Int)? {
-  if pieces.is_empty() { return model_faults(steps) }
+fn model_fewest_faults(pieces: [List<Cube>], steps: [Step], last_size: Int? = none) -> (Int, Int)? {
+  if pieces.is_empty() {
+    if last_size is some(size) and steps[steps.size - 1].cubes.size != size { return none }
+    return model_faults(steps)
+  }
+
   var outcomes = List<(Int, Int)>()
   for cubes in pieces {
     for from in Direction.all {
       if not sliding.can_place(cubes, from, sliding.placed_by(steps)) { continue }
       others = pieces.filter(other => other != cubes)
-      outcomes.push(model_fewest_faults(others, steps + [Step { cubes, from }]) else continue)
+      outcomes.push(
+        model_fewest_faults(others, steps + [Step { cubes, from }], last_size) else continue
+      )
     }
   }
 
@@ -88,8 +115,18 @@ test "the order has the fewest steps that could tip, and then the fewest hidden 
   owners: [Owner; 12],
 ) {
   set_time_limit(120s)
-  var parts = List.filled(4, List<Cube>())
-  for index, cube in grid.block(3, 2, 2) { parts[owners[index]].push(cube) }
-  pieces = parts.filter(part => not part.is_empty())
+  pieces = divided(owners)
   expect find(pieces).map(steps => model_faults(steps)) == model_fewest_faults(pieces, [])
+}
+
+test "of the orders that end with a piece of some size, it takes the easiest" (
+  owners: [Owner; 12],
+) {
+  set_time_limit(120s)
+  pieces = divided(owners)
+  for size in Set.of(pieces.map(piece => piece.size)) {
+    found = find(pieces, size)
+    expect found.map(steps => model_faults(steps)) == model_fewest_faults(pieces, [], size)
+    if found is some(steps) { expect steps[steps.size - 1].cubes.size == size }
+  }
 }
