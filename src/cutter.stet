@@ -8,16 +8,32 @@ import ./turns
 // Anything smaller is a plain bar.
 pub const min_piece_cubes = 3
 
+pub type PieceSize = Int where it >= min_piece_cubes
+
 const tries_per_piece = 20
+
+// Anything larger leaves too few cubes for the other pieces.
+pub fn max_piece_cubes(target: Solid, piece_count: Int) -> Int {
+  target.cubes.size - (piece_count - 1) * min_piece_cubes
+}
 
 // Cuts the solid into irregular pieces of different shapes, or returns none at a dead end. Few
 // random divisions can be taken apart, so this carves off one piece at a time, each of which could
-// be pulled straight out of what's left.
-pub fn cut(target: Solid, piece_count: Int, edit rng: Rng) -> List<List<Cube>>? {
+// be pulled straight out of what's left. With a `last_size`, the first one out has that many cubes,
+// since it's the likeliest to go in last.
+pub fn cut(
+  target: Solid,
+  piece_count: Int,
+  edit rng: Rng,
+  last_size: PieceSize? = none,
+) -> List<List<Cube>>? {
   require piece_count >= 1 and piece_count * min_piece_cubes <= target.cubes.size
+  require if last_size is some(size) {
+    piece_count >= 2 and size <= max_piece_cubes(target, piece_count)
+  }
 
   var pieces = List<List<Cube>>(), rest = target.cubes
-  for size in sizes(target.cubes.size, piece_count, edit rng)[1..] {
+  for size in sizes_to_carve(target.cubes.size, piece_count, last_size, edit rng) {
     piece = try carve(rest, size, pieces, edit rng)
     rest = without(rest, piece)
     pieces.push(piece)
@@ -26,6 +42,12 @@ pub fn cut(target: Solid, piece_count: Int, edit rng: Rng) -> List<List<Cube>>? 
   if not is_interesting(rest, pieces) { return none }
   pieces.push(rest)
   pieces
+}
+
+// One share is left out, for the piece that remains when the others have been carved off.
+fn sizes_to_carve(cube_count: Int, piece_count: Int, last_size: Int?, edit rng: Rng) -> List<Int> {
+  size = last_size else return sizes(cube_count, piece_count, edit rng)[1..]
+  [size] + sizes(cube_count - size, piece_count - 1, edit rng)[1..]
 }
 
 // Shares out the cubes evenly, and then passes a few between pieces for variety.
