@@ -1,7 +1,7 @@
 // Cuts and recuts a solid until the cut makes a puzzle.
 import random
 import ./balance
-import ./cutter
+import ./cutter { PieceSize }
 import ./order
 import ./puzzle { Flaw, Puzzle }
 import ./solid { Solid }
@@ -20,7 +20,7 @@ pub fn Rejected.total(self) -> Int { @dead_ends + @no_order + @several_ways + @w
 
 pub data Design { puzzle: Puzzle, rejected: Rejected }
 
-pub type Failure = too_few_cubes | top_heavy | gave_up(Rejected)
+pub type Failure = last_too_large | too_few_cubes | top_heavy | gave_up(Rejected)
 
 // With about this many pieces, a cut with only one way is neither trivial nor rare.
 pub fn usual_piece_count(target: Solid) -> PieceCount {
@@ -34,16 +34,21 @@ fn give_up_unless(may_go_on: fn(Rejected) -> Bool, rejected: Rejected) {
 
 // Asks `may_go_on` before each cut and all through its checks. When that says no, it gives up, and
 // doesn't count the unfinished cut. It has no other effect, so a seed always leads to the same
-// design.
+// design. With a `last_size`, the final step puts in a piece of that many cubes.
 pub fn design(
   target: Solid,
   piece_count: PieceCount,
   seed: u64,
   allow_tipping: Bool = false,
+  last_size: PieceSize? = none,
   may_go_on: fn(Rejected) -> Bool,
 ) -> Design {
   claim if succeeds { result.puzzle.target == target }
   claim if succeeds { allow_tipping or result.puzzle.stands() }
+
+  if last_size is some(size) and size > cutter.max_piece_cubes(target, piece_count) {
+    fail Failure.last_too_large
+  }
 
   if piece_count * cutter.min_piece_cubes > target.cubes.size { fail Failure.too_few_cubes }
   if not allow_tipping and not balance.stands([target.cubes]) { fail Failure.top_heavy }
@@ -51,12 +56,12 @@ pub fn design(
   var rng = random.new(seed), rejected = Rejected {}
   loop {
     give_up_unless(may_go_on, rejected)
-    pieces = cutter.cut(target, piece_count, edit rng) else {
+    pieces = cutter.cut(target, piece_count, edit rng, last_size) else {
       rejected.dead_ends += 1
       continue
     }
 
-    steps = order.find(pieces, none, () => give_up_unless(may_go_on, rejected)) else {
+    steps = order.find(pieces, last_size, () => give_up_unless(may_go_on, rejected)) else {
       rejected.no_order += 1
       continue
     }

@@ -128,3 +128,41 @@ test "the usual number of pieces suits a very small solid" {
   made = design(target, usual_piece_count(target), 1, rejected => rejected.total() < 200)
   expect made.puzzle.target == target
 }
+
+fn design_ending_with(size: PieceSize, name: Str, piece_count: PieceCount, seed: u64) -> Design {
+  design(solid.parse(name), piece_count, seed, last_size: size, rejected => rejected.total() < 500)
+}
+
+test "the final step puts in a piece of the size that's asked for" {
+  name = each("3x3x3", "6x5x1", "pyramid", "stairs", "chair", "arch", "well")
+  size = each(3, 4, 6, 9)
+  steps = design_ending_with(size, name, 5, u64(each(0..3))).puzzle.steps
+  expect steps.size == 5 and steps[4].cubes.size == size
+}
+
+test "the last piece may leave just three cubes for each other piece, and no fewer" {
+  expect design_ending_with(5, "2x2x2", 2, 1).puzzle.steps.map(step => step.cubes.size) == [3, 5]
+  expect design_ending_with(each(6, Int.max_value()), "2x2x2", 2, 1) fails Failure.last_too_large
+  expect design_ending_with(15, "3x3x3", 5, 1) fails Failure.gave_up(_)
+  expect design_ending_with(16, "3x3x3", 5, 1) fails Failure.last_too_large
+}
+
+test "a cut whose orders all end with a piece of another size has no order" {
+  target = solid.parse("chair")
+  var seen = 0
+  for seed in 0..40 {
+    var rng = random.new(u64(seed))
+    pieces = cutter.cut(target, 5, edit rng, last_size: 9) else continue
+    if order.find(pieces) is none or order.find(pieces, last_size: 9) is not none { continue }
+    seen += 1
+    expect design(
+      target,
+      5,
+      u64(seed),
+      last_size: 9,
+      rejected => rejected.total() < 1,
+    ) fails Failure.gave_up(Rejected { no_order: 1, .. })
+  }
+
+  expect seen > 0
+}

@@ -56,6 +56,9 @@ fn search(options: Options, target: Solid, piece_count: PieceCount, seed: u64) -
     rejected.total() < options.max_cuts and Clock.monotonic() - started < options.time_limit
   }) catch e {
     fail match e {
+      :last_too_large => Failure.bad_request(
+        "--last must leave at least {cutter.min_piece_cubes} cubes for each other piece, and the solid has {target.cubes.size} for {piece_count} pieces"
+      )
       :too_few_cubes => Failure.bad_request(
         "{piece_count} pieces need at least {piece_count * cutter.min_piece_cubes} cubes, and the solid has {target.cubes.size}"
       )
