@@ -2,7 +2,7 @@ import ./samples { screw }
 
 fn screw_pages(size_text: Str) -> List<Page> {
   size = CubeSize.read(size_text) else panic("that's a size")
-  job = Job { paper: :letter, command: "cubecut --seed 7", seed: 7 }
+  job = Job { paper: :letter, command: "cubecut --seed 7", is_command_a_spoiler: false, seed: 7 }
   pages([Part { label: :a, pose: screw(), step: 0 }], size, "the totals", job)
 }
 

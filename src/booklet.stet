@@ -16,7 +16,12 @@ pub table Kind | title: Str {
 }
 
 // What all the sets of one run have in common.
-pub data Job { paper: Paper, command: Text, seed: u64 }
+pub data Job {
+  paper: Paper,
+  command: Text,
+  is_command_a_spoiler: Bool,  // whether just reading it tells something about the answer
+  seed: u64,
+}
 
 pub data Page { name: Text, svg: Text }
 
@@ -74,6 +79,8 @@ pub fn Booklet.rows_that_fit(self, rows_within: fn(Int) -> Int) -> Int {
 
 // A plan's name can make the command longer than a page.
 pub fn Booklet.add_command(edit self) {
+  if @job.is_command_a_spoiler and @kind != :answer { return }
+
   lines = sheet.recipe_lines(@job.command)
   var done = 0
   while done < lines.size {

@@ -175,7 +175,7 @@ fn run(options: Options) {
   if options.allow_tipping { recipe += " --allow-tipping" }
   command = "cubecut {recipe}"
   if options.pages is some(name) {
-    job = Job { paper: options.paper else :a4, command, seed }
+    job = Job { paper: options.paper else :a4, command, is_command_a_spoiler: false, seed }
     folder.save(name, pages.draw(puzzle, job, options.cube)) catch e {
       fail folder_failure(name, e)
     }

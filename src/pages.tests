@@ -7,7 +7,9 @@ fn design_of(target: Solid, piece_count: designer.PieceCount, seed: u64) -> Puzz
   designer.design(target, piece_count, seed, _ => true).puzzle
 }
 
-fn usual_job() -> Job { Job { paper: :a4, command: "cubecut --seed 7", seed: 7 } }
+fn usual_job() -> Job {
+  Job { paper: :a4, command: "cubecut --seed 7", is_command_a_spoiler: false, seed: 7 }
+}
 
 fn counts(pages: [Page], text: Str) -> List<Int> { pages.map(page => page.svg.count(text)) }
 
@@ -69,4 +71,12 @@ test "only the answer pages change when the same pieces go in other places, in a
   }
 
   expect reordered >= 5
+}
+
+test "a command that's a spoiler is only on the answer pages" {
+  design = design_of(solid.parse("2x2x2"), 2, 1)
+  job = Job { ..usual_job(), command: "cubecut --last 4", is_command_a_spoiler: true }
+  pages = draw(design, job, CubeSize.read("20mm"))
+  expect pages.map(page => page.name).join(" ") == "puzzle-001.svg bench-001.svg answer-001.svg"
+  expect counts(pages, each("cubecut", "--last", ">cubecut --last 4<")) == [0, 0, 1]
 }
