@@ -23,6 +23,7 @@ data Options {
   solid: Text?,  // a size such as 3x3x3 (the default), or pyramid, stairs, chair, arch or well
   plan: cli.File?,  // read the solid from a file that draws its layers with # and .
   pieces: PieceCount?,  // how many pieces; by default, about the square root of the number of cubes
+  last: cutter.PieceSize?,  // how many cubes are in the piece that goes in last
   seed: u64?,  // which puzzle to make; by default, a new one each time
   out: cli.File?,  // save the SVG here, instead of printing it
   pages: cli.File?,  // save pages to print in this new or empty folder, instead of one sheet
@@ -41,6 +42,7 @@ data Options {
 Options is cli.Cli {
   solid as "SOLID",
   pieces as "-p --pieces N",
+  last as "--last N",
   seed as "-s --seed N",
   out as "-o --out FILE",
   pages as "--pages FOLDER",
@@ -52,7 +54,7 @@ type Failure = no_puzzle(Text) | bad_request(Text) | write_failed(Text)
 
 fn search(options: Options, target: Solid, piece_count: PieceCount, seed: u64) -> Design {
   started = Clock.monotonic()
-  designer.design(target, piece_count, seed, options.allow_tipping, rejected => {
+  designer.design(target, piece_count, seed, options.allow_tipping, options.last, rejected => {
     rejected.total() < options.max_cuts and Clock.monotonic() - started < options.time_limit
   }) catch e {
     fail match e {
@@ -77,8 +79,9 @@ fn outcome(rejected: Rejected) -> Text {
 
 fn advice(options: Options, rejected: Rejected) -> Text {
   tipping = if rejected.would_tip > 0 { "--allow-tipping, " } else { "" }
+  last = if options.last is none { "" } else { "another --last, " }
   limit = if rejected.total() == options.max_cuts { "--max-cuts" } else { "--time-limit" }
-  "Try {tipping}another number of pieces, or a higher {limit}"
+  "Try {tipping}{last}another number of pieces, or a higher {limit}"
 }
 
 fn describe(rejected: Rejected) -> Text {
@@ -171,11 +174,15 @@ fn run(options: Options) {
   seed = options.seed else u64(Random.below(1_000_000))
   Design { puzzle, rejected } = search(options, target, piece_count, seed)
 
-  var recipe = "{target_name} --pieces {piece_count} --seed {seed}{raised_limits(options)}"
+  var recipe = "{target_name} --pieces {piece_count}"
+  if options.last is some(size) { recipe += " --last {size}" }
+  recipe += " --seed {seed}{raised_limits(options)}"
   if options.allow_tipping { recipe += " --allow-tipping" }
   command = "cubecut {recipe}"
   if options.pages is some(name) {
-    job = Job { paper: options.paper else :a4, command, is_command_a_spoiler: false, seed }
+    // The last piece can often be told by its size.
+    is_command_a_spoiler = options.last is not none
+    job = Job { paper: options.paper else :a4, command, is_command_a_spoiler, seed }
     folder.save(name, pages.draw(puzzle, job, options.cube)) catch e {
       fail folder_failure(name, e)
     }

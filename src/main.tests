@@ -335,3 +335,80 @@ test "two runs at once never mix their pages" with scenarios {
     "busy",
   ]))
 }
+
+test "--last follows the number of pieces in the reported command, which repeats" with scenarios {
+  (arguments, recipe) = each(
+    ("-s 1 --last 4", "3x3x3 --pieces 5 --last 4 --seed 1"),
+    ("4x4x4 -s 1 --last 3", "4x4x4 --pieces 8 --last 3 --seed 1"),
+    (
+      "chair --allow-tipping --max-cuts 30000 -s 2 --last 6",
+      "chair --pieces 5 --last 6 --seed 2 --max-cuts 30000 --allow-tipping",
+    ),
+    ("2x2x2 -s 1 --last 5", "2x2x2 --pieces 2 --last 5 --seed 1"),
+  )
+  with_tool(() => {
+    made = run_command("{arguments} -o puzzle.svg")
+    expect made.exit_code == 0 and made.stdout == ""
+    expect made.stderr.starts_with("cubecut {recipe}: cut ")
+    expect read_file("puzzle.svg") == run_command(recipe).stdout
+  })
+}
+
+test "without --last, the reported command doesn't have it" with scenarios {
+  with_tool(() => {
+    expect run_command("-s 1 -o puzzle.svg") == CommandResult {
+      stderr: "cubecut 3x3x3 --pieces 5 --seed 1: cut 2 fits in just one way (before it, 1 fit in several ways)\n",
+    }
+  })
+}
+
+test "a bad --last exits with 2 before cutting, and is named" with scenarios {
+  arguments = each(
+    "2x2x2 --last 6",
+    "2x2x2 -p 3 --last 3",
+    "--last 16",
+    "--last 9223372036854775807",
+    "--last 9223372036854775808",
+    "--last 2",
+    "--last -4",
+    "--last 4.5",
+    "--last=",
+    "--last",
+  )
+  with_tool(() => {
+    refused = run_command("-s 1 {each("", "--time-limit 0s")} {arguments}")
+    expect refused.exit_code == 2 and refused.stdout == "" and refused.stderr.contains("--last")
+  })
+}
+
+test "a --last that's too large is refused ahead of a top-heavy solid" with scenarios {
+  with_tool(() => {
+    write_file("shelf.txt", "#...\n#...\n\n####\n####\n\n####\n####\n")
+    rule = "--last must leave at least 3 cubes for each other piece"
+    expect run_command("--plan shelf.txt --last 10")
+      == failure(2, "{rule}, and the solid has 18 for 4 pieces")
+  })
+}
+
+test "giving up with --last suggests another" with scenarios {
+  with_tool(() => {
+    why = "couldn't be carved into different irregular pieces of about one size"
+    advice = "Try another --last, another number of pieces, or a higher"
+    expect run_command("-s 1 --last 15 --max-cuts 50")
+      == failure(1, "found no puzzle in 50 cuts (50 {why}). {advice} --max-cuts")
+    expect run_command("-s 1 --last 4 --time-limit 0s")
+      == failure(1, "ran out of time before the first cut was checked. {advice} --time-limit")
+  })
+}
+
+test "only the answer pages say how big the last piece is" with scenarios {
+  with_tool(() => {
+    expect run_command("-s 1 --last 4 --pages out --cube 5mm").exit_code == 0
+    expect names_in("out") == "answer-001.svg bench-001.svg puzzle-001.svg"
+    expect read_file("out/answer-001.svg") is some(answer)
+      and answer.contains(">cubecut 3x3x3 --pieces 5 --last 4 --seed 1<")
+    for set in ["puzzle", "bench"] {
+      expect read_file("out/{set}-001.svg") is some(svg) and not svg.contains("last")
+    }
+  })
+}

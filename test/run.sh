@@ -51,4 +51,4 @@ expect_text err "isn't a folder"
 
 expect_exit 0 "$PROGRAM" --help
 expect_text out usage
-for option in "--pages FOLDER" --paper "--cube SIZE"; do expect_text out "$option"; done
+for option in "--pages FOLDER" --paper "--cube SIZE" "--last N"; do expect_text out "$option"; done
