@@ -100,6 +100,11 @@ def read_set(name, seed, command, paper):
     check_page_breaks(pages)
 
     shown = ["".join(text.itertext()) for text in find_all(pages, "recipe")]
+    if " --last " in command and name != "answer":
+        printed = " ".join(words for page in pages for words in page.words)
+        assert not shown and "last" not in printed, "the last piece is given away"
+        return pages
+
     assert "".join(shown) == command and with_class(pages[0].body, "recipe")
     assert len(shown) == 1 or len(command) > 5000, "the command is split"
     return pages
@@ -286,6 +291,13 @@ for paper, size in ("a4", "5mm"), ("a4", "3.937in"), ("letter", "20mm"):
         check(f"--plan {name} -p 2 -s 1 --allow-tipping", paper, size)
     check("5x5x5 -p 12 -s 1", paper, size)
     check("2x2x31 -p 2 -s 1", paper, size)
+
+    # With --last, one piece can be nearly the whole solid.
+    for name in "beam", "pier", "mast":
+        check(f"--plan {name} -p 2 --last 3 -s 1 --allow-tipping", paper, size)
+    check("--plan zigzag -p 2 --last 22 -s 1 --allow-tipping", paper, size)
+    check("5x5x5 -p 2 --last 122 -s 1", paper, size)
+    check("3x3x3 --last 4 -s 1", paper, size)
 
     # Commands that take many lines, and more than a page.
     check(f"--plan {'./' * 2000}beam -p 2 -s 1 --allow-tipping", paper, size)

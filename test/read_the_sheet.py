@@ -473,6 +473,8 @@ def check(arguments, cube_count, recount=True):
     pieces, color_of = follow_steps(sheet, parts, target)
     assert set(color_of) == target
     assert "--allow-tipping" in arguments or not may_tip(pieces), "the finished puzzle may tip"
+    if last := re.search(r"--last (\d+)", arguments):
+        assert len(pieces[-1]) == int(last[1]), "the last piece has another size"
     check_solid_layers(sheet, target)
     check_finished(sheet, color_of)
     check_layout(sheet)
@@ -520,6 +522,14 @@ def main():
         for solid, cube_count in ("3x2x4", 24), ("chair", 28), ("arch", 32):
             check_both_ways(f"{solid} -s {seed}", cube_count)
 
+    # The last piece can be smaller than the others, about their size, or larger.
+    for last in 3, 4, 5, 6, 12:
+        for solid, cube_count in [
+            ("3x3x3", 27), ("6x5x1", 30), ("pyramid", 35), ("stairs", 30), ("chair", 28),
+            ("chair --allow-tipping", 28), ("arch", 32), ("well", 36),
+        ]:
+            check(f"{solid} --last {last} -s {last}", cube_count)
+
     # A move from behind is rare.
     check("arch -s 5", 32)
 
@@ -528,11 +538,17 @@ def main():
 
     # The largest puzzle is too much for this script's plain search, but it can follow the steps.
     check("5x5x5 -p 12 -s 1", 125, recount=False)
+    check("5x5x5 -p 12 --last 3 -s 1", 125, recount=False)
+
+    # No piece can be larger than this one.
+    check("5x5x5 -p 2 --last 122 -s 1", 125)
 
     # The longest, flattest and tallest solids are the hardest to fit in their cards.
     for sides in (62, 2, 1), (31, 2, 2), (11, 11, 1):
         for size in sorted(set(itertools.permutations(sides))):
             check(f"{'x'.join(map(str, size))} -p 2 -s 1", math.prod(size))
+    for solid, last in itertools.product(["62x2x1", "1x62x2", "2x1x62"], [3, 121]):
+        check(f"{solid} -p 2 --last {last} -s 1", 124)
 
     # Solids whose layers are hidden in one view, or hard to lay out, and a block in a margin of gaps.
     for name, layers in {
