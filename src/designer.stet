@@ -4,6 +4,7 @@ import ./balance
 import ./cutter { PieceSize }
 import ./order
 import ./puzzle { Flaw, Puzzle }
+import ./sliding { ends_with_size }
 import ./solid { Solid }
 
 pub type PieceCount = Int where 2 <= it <= 12
@@ -45,6 +46,7 @@ pub fn design(
 ) -> Design {
   claim if succeeds { result.puzzle.target == target }
   claim if succeeds { allow_tipping or result.puzzle.stands() }
+  claim if succeeds and last_size is some(size) { ends_with_size(result.puzzle.steps, size) }
 
   if last_size is some(size) and size > cutter.max_piece_cubes(target, piece_count) {
     fail Failure.last_too_large

@@ -11,6 +11,7 @@ import ./designer { Design, PieceCount, Rejected }
 import ./folder
 import ./pages
 import ./sheet
+import ./sliding { ends_with_size }
 import ./solid { Solid }
 
 type CutCount = Int where it >= 1
@@ -155,6 +156,15 @@ fn run(options: Options) {
   // Nobody gets the sheet or the pages for a puzzle that tips without asking for it.
   claim before sheet.draw(drawn, _) { options.allow_tipping or drawn.stands() }
   claim before pages.draw(drawn, _, _) { options.allow_tipping or drawn.stands() }
+
+  // With --last, the final step of whatever is drawn puts in a piece of just that size.
+  claim before sheet.draw(drawn, _) {
+    if options.last is some(size) { ends_with_size(drawn.steps, size) }
+  }
+
+  claim before pages.draw(drawn, _, _) {
+    if options.last is some(size) { ends_with_size(drawn.steps, size) }
+  }
 
   is_unsafe = would_overwrite_plan(options) catch e { fail Failure.bad_request("{e}") }
   if is_unsafe { fail Failure.bad_request("--out would overwrite the plan") }

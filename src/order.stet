@@ -2,7 +2,7 @@
 import ./balance
 import ./checkpoints
 import ./grid { Cube, Direction }
-import ./sliding { Step }
+import ./sliding { Step, ends_with_size }
 
 // The drawings look from the front right, so a move from the left or the back is harder to read.
 // A step after which something has to be held is worse than any number of those.
@@ -18,6 +18,10 @@ pub fn find<E>(
   last_size: Int? = none,
   checkpoint: fn() fails E = checkpoints.never_stop,
 ) -> List<Step>? {
+  claim if succeeds and result is some(steps) and last_size is some(size) {
+    pieces.is_empty() or ends_with_size(steps, size)
+  }
+
   // Whether a piece can go in depends on which others are there, and not on their order. So each
   // round keeps only the easiest plan for each set of pieces.
   var plans = Map<List<Bool>, Plan>()
@@ -37,6 +41,10 @@ fn add_one_piece<E>(
   plans: Map<List<Bool>, Plan>,
   checkpoint: fn() fails E,
 ) -> Map<List<Bool>, Plan> {
+  claim if succeeds and wanted_size is some(size) {
+    every _, plan in result { ends_with_size(plan.steps, size) }
+  }
+
   var longer = Map<List<Bool>, Plan>()
   for is_placed, plan in plans {
     checkpoint()

@@ -76,4 +76,8 @@ pub fn placed_by(steps: [Step]) -> List<Cube> {
   steps.flat_map(step => copy step.cubes)
 }
 
+pub spec fn ends_with_size(steps: [Step], size: Int) -> Bool {
+  steps.last() is some(step) and step.cubes.size == size
+}
+
 pub fn pieces_of(steps: [Step]) -> List<List<Cube>> { steps.map(step => step.cubes) }
