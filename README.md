@@ -28,6 +28,16 @@ A top-heavy solid is refused, and a puzzle that would tip when finished is recut
 may still say "Steady it". `--allow-tipping` turns off both. To remake an older sheet's puzzle that tips,
 add it to the command on that sheet.
 
+## The last piece
+
+    out/cubecut --last 4 -o puzzle.svg               # a small last piece is less work to sand
+
+With `--last N`, the answer's final step puts in a piece of exactly N cubes, and the order is the easiest
+that ends so. That piece counts as one of the `--pieces`, whose default doesn't change. The others share
+the remaining cubes about equally, and may have N cubes too. N is at least 3, and has to leave at least
+three cubes for each other piece. An N near that limit may have no puzzle, since no two pieces are alike,
+and there's only one irregular shape of three cubes.
+
 ## Pages to print
 
     out/cubecut chair --pages chair                             # A4 pages, in the folder chair
@@ -41,6 +51,9 @@ has to be missing or empty, and gets all of the pages or none. An empty one is r
   to four decimals and then `mm` or `in`. They have a full-size template for each layer of each piece.
 - `answer-001.svg` and on have the steps and the finished puzzle.
 
+Each set's first page gives the command that makes the puzzle again. With `--last`, only the answer's
+does, since the command would tell whoever reads it which piece goes in last.
+
 Print at actual size, and measure the 100 mm line on a bench page. Put a cube on each colored square. A dot
 means that the cube is glued to one beneath it, and the row and column numbers line up the layers, and the
 parts of a layer that's too big for a page. The first bench page, and a second line on standard error, say
@@ -49,8 +62,8 @@ what you'll need:
     27 cubes of 20 mm, 23 glue joints, finished 60 x 60 x 60 mm
 
 ## What's checked on every run
-The cutter and the search for an order aren't proved. Instead, each design is checked before it's drawn,
-and it's proved (src/puzzle.stet) that one that passes:
+The cutter and the search for an order aren't proved, apart from the size of the last piece. Instead, each
+design is checked before it's drawn, and it's proved (src/puzzle.stet) that one that passes:
 - fills the solid exactly, with no gap, no overlap and nothing sticking out
 - has just one answer: any way to fill the solid with its pieces is the answer, turned as a whole
 - has each piece slide straight in without meeting an earlier one
@@ -66,6 +79,8 @@ stands. That this check is right is only tested.
 These are about calls that finish. It isn't proved that the program can't panic.
 - When the count says one way, it has missed none, for any pieces and any solid of up to 125 cubes.
   That holds wherever the time runs out.
+- With `--last N`, the puzzle that's handed over to be drawn, as a sheet or as pages, has a piece of exactly
+  N cubes in its final step. Finding such a puzzle, and drawing it, are only tested.
 - The 24 turns are all the rotations of the grid, and none mirrors or bends a shape.
 - Every place that the count tries for a piece is that piece turned and shifted, and never mirrored.
   So is the pose that's chosen for its card, and its views from the front and from behind. Each piece
@@ -83,7 +98,8 @@ These are about calls that finish. It isn't proved that the program can't panic.
 - That good designs are found and accepted, and that a count other than one is right. The count is
   compared with a plain model on solids of up to 125 cubes, and with the published counts for the Soma
   cube, the diabolical cube, the Slothouber-Graatsma puzzle and pentominoes.
-- That an order is found if there is one, and that it's the easiest.
+- That an order is found if there is one, and that it's the easiest, with or without `--last`.
+- That without `--last`, a seed gives the puzzle that it gave before. 45 puzzles are on record for this.
 - Whether pieces may tip, which decides the warnings, the recutting and what's top-heavy. It's worked
   out in floating point, and the steps and finished puzzles are compared with an exact model.
 - That the search stops within a second after the time limit, and doesn't count an unfinished cut.
@@ -96,5 +112,6 @@ These are about calls that finish. It isn't proved that the program can't panic.
 - The pages. test/read_the_pages.py checks that their cards are the sheet's, and measures the margins, the
   text and the overlaps. It glues up each piece from the templates' squares and numbers, and checks their
   true size, the dots, the joints and the summary.
-- That the puzzle and bench pages stay the same when the same pieces go in other places, in another order.
+- That the puzzle and bench pages stay the same when the same pieces go in other places, in another order,
+  and that they don't mention `--last`.
 - That a folder gets all the pages or none, through a kill, a power cut, a failing disk or two runs at once.
