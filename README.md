@@ -66,33 +66,35 @@ The cutter and the search for an order aren't proved, apart from the size of the
 design is checked before it's drawn, and it's proved (src/puzzle.stet) that one that passes:
 - fills the solid exactly, with no gap, no overlap and nothing sticking out
 - has just one answer: any way to fill the solid with its pieces is the answer, turned as a whole
-- has each piece slide straight in without meeting an earlier one
-- has no piece come up from below, and rests each one on the table or on an earlier piece
+- has each piece slide straight in without passing through an earlier one
+- has no piece come up from below, and sets each on the table or on an earlier piece, though it may have
+  to be held there
 - puts each piece after the first face to face with an earlier one
 - has pieces that can each be glued, with no group of cubes that would come away
 - has no piece that's a plain bar, slab or block, and no two of the same shape.
 
 Unless you allow tipping, it's also proved that a puzzle is drawn only if it passes the check that it
-stands. That this check is right is only tested.
+stands when finished. That this check is right is only tested.
 
 ## What's proved
-These are about calls that finish. It isn't proved that the program can't panic.
-- When the count says one way, it has missed none, for any pieces and any solid of up to 125 cubes.
-  That holds wherever the time runs out.
-- With `--last N`, the puzzle that's handed over to be drawn, as a sheet or as pages, has a piece of exactly
-  N cubes in its final step. Finding such a puzzle, and drawing it, are only tested.
-- The 24 turns are all the rotations of the grid, and none mirrors or bends a shape.
-- Every place that the count tries for a piece is that piece turned and shifted, and never mirrored.
-  So is the pose that's chosen for its card, and its views from the front and from behind. Each piece
-  is posed for just one card. That proof stops at the cubes that are handed over to be drawn, and leaves
-  out the layer plans and the drawings of the steps.
-- The tests for joined cubes, a plain block, the same shape, touching and a cube in a piece's way each
+The proofs here and above start after the solid has been read, and stop before anything is drawn. That the
+solid is the one you asked for, that a puzzle is found, and that the drawings show it are only tested. Nor
+is it proved that the program always finishes, or can't crash.
+- When the count says that the pieces fit in one way, there's no other. A count that the time limit cuts
+  short is never taken for one way.
+- With `--last N`, the final step puts in a piece of exactly N cubes.
+- The 24 ways of turning a piece are all that there are, and none mirrors or bends it.
+- The count never tries a piece's mirror image.
+- Each piece is posed for just one card. That pose, and its views from the front and from behind, are the
+  piece itself, and never its mirror image.
+- The checks for joined cubes, a plain block, the same shape, touching and a cube in a piece's way each
   miss nothing, and raise no false alarm.
-- When a posed piece is divided into templates, each of its cubes is on exactly one, in its own row, column
-  and layer, and no other cube is. No template is empty, or has more rows or columns than it's allowed. The
-  test for a dot says yes just if the piece has a cube directly beneath. Drawing them is only tested.
-- The spaces that are set aside for a page's cards and templates don't overlap or run off it. That each
-  drawing keeps to its space, and the size of the margin, are only tested.
+- Each cube of a piece is on exactly one of its templates, in its own row and column, and no other cube is.
+  No template is empty, and a cube gets a dot just if its piece has a cube directly beneath. That a template
+  shows just one layer is only tested.
+- Each template, and each row of cards, gets a space of its own within the room on a page. It's only tested
+  that this room leaves the margins clear, that each drawing keeps to its space, and that the cards in one
+  row don't overlap.
 
 ## What's only tested
 - That good designs are found and accepted, and that a count other than one is right. The count is
