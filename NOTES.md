@@ -1,9 +1,7 @@
 # Notes
 
 ## Open questions about the spec
-- Each set's first page is meant to give the command, but `--last 4` tells anyone who reads it which piece
-  goes in last, against rule 14. So with `--last`, only the answer pages give the command. Is that right, or
-  would you rather have it on the puzzle and bench pages too, hint and all?
+None.
 
 ## Rules that must always hold
 1. The pieces fill the solid exactly: no gap, no overlap, and nothing sticks out.
@@ -21,10 +19,10 @@
 13. Cubes glued as the templates show make exactly the checked pieces, at true size: none missing, doubled
     or mirrored.
 14. The puzzle and bench pages never give away where a piece goes, or when. It's fine that someone could
-    run cubecut to get the answer, since they've chosen to see it.
+    run cubecut to get the answer, since they've chosen to see it, or guess from a piece's size.
 15. A folder gets all the pages of one puzzle, or none.
 16. With `--last N`, the final step always puts in a piece of exactly N cubes.
-17. Without `--last`, every seed gives exactly what it gave before there was such an option.
+17. Every seed keeps its pieces, letters, poses, order and report. Its drawings change only as I ask.
 
 ## Other rules
 - Only the solid's rotations are symmetries. If the pieces can also build the mirror image of the answer,
@@ -35,7 +33,7 @@
 - A piece moves along one of the grid's axes, from outside the solid, and the others stay still.
 - A step says "Steady it" if anything that's been built so far could tip when the hands let go. That
   counts each piece's weight on the ones below it, but not friction or wedging from the side, and the
-  outer hundredth of a face bears nothing.
+  outer hundredth of a face bears nothing. It may mean holding several pieces.
 - A cut whose finished pieces could tip, by that same rule, is rejected and counts toward `--max-cuts`.
   It's reported as "would tip when finished", after the other reasons, only if it has no other fault. A
   run that gives up after such a cut suggests `--allow-tipping`.
@@ -52,6 +50,7 @@
   facing as in the steps. They run left to right from the base up, in as many rows as they need. They
   shrink only if a single layer is too wide for the page, at over 62 cubes.
 - A count stops at the second way.
+- A single row of cubes has no puzzle, but isn't refused. The search gives up at its limit.
 - The search stops within a second after `--time-limit`, even in its first cut, so `0s` finds nothing. A
   cut whose checks weren't finished isn't in the number of cuts or under any reason. The limit decides
   whether a seed's puzzle is found, and never which one it is.
