@@ -101,7 +101,8 @@ is it proved that the program always finishes, or can't crash.
   compared with a plain model on solids of up to 125 cubes, and with the published counts for the Soma
   cube, the diabolical cube, the Slothouber-Graatsma puzzle and pentominoes.
 - That an order is found if there is one, and that it's the easiest, with or without `--last`.
-- That without `--last`, a seed gives the puzzle that it gave before. 45 puzzles are on record for this.
+- That without `--last`, a seed gives the puzzle that it gave before. 45 puzzles are on record for this,
+  and the letters and poses of 20.
 - Whether pieces may tip, which decides the warnings, the recutting and what's top-heavy. It's worked
   out in floating point, and the steps and finished puzzles are compared with an exact model.
 - That the search stops within a second after the time limit, and doesn't count an unfinished cut.

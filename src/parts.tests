@@ -1,3 +1,5 @@
+import codec
+import sha256 { sha256 }
 import ./designer
 import ./samples { screw }
 import ./solid
@@ -11,6 +13,20 @@ test "each piece gets its own letter, and is posed without being mirrored" (seed
   for part in pieces {
     expect turns.is_same_shape(part.pose, design.steps[part.step].cubes)
   }
+}
+
+// Someone may have glued their pieces from an earlier printout.
+test "a seed keeps its letters and poses" {
+  var record = ""
+  for name in ["3x3x3", "4x4x3", "pyramid", "chair", "well"] {
+    for seed in 0..4 {
+      design = designer.design(solid.parse(name), 4, u64(seed), _ => true).puzzle
+      record.add("{of(design)}\n")
+    }
+  }
+
+  expect codec.hex(sha256(record))
+    == "65c3bcc84e0bca3d303c87c7724f34952e58048f363c2fffdcfab490aeaa68b9"
 }
 
 test "there's a label for each piece of the largest puzzle" {
