@@ -412,3 +412,29 @@ test "only the answer pages say how big the last piece is" with scenarios {
     }
   })
 }
+
+// Returns the labels on the steps' pictures, each after its step's number.
+fn step_labels(svg: Str) -> List<Text> {
+  (steps, _) = svg.cut_text("class='finished'")
+  var found = List<Text>()
+  for number, card in steps.split_text("class='step'").list() {
+    for label in ["goes in out of sight", "from behind", "hidden inside"] {
+      if number > 0 and card.contains(">{label}<") { found.push("{number} {label}") }
+    }
+  }
+
+  found
+}
+
+test "a step whose piece ends up hidden says so, and shows it another way" with scenarios {
+  (arguments, step, label) = each(
+    ("--last 3 -s 102", 5, "from behind"),
+    ("chair -s 61", 5, "from behind"),
+    ("--plan cup.txt --last 3 -s 19", 7, "hidden inside"),
+  )
+  with_tool(() => {
+    write_file("cup.txt", "####\n".repeat(4) + "\n####\n#..#\n#..#\n####\n".repeat(3))
+    expect step_labels(run_command(arguments).stdout)
+      == ["{step} goes in out of sight", "{step} {label}"]
+  })
+}
