@@ -21,6 +21,9 @@ SIDES = {
     "from the left": (-1, 0, 0), "from the right": (1, 0, 0),
 }
 
+# The way to the viewer. All the points along it are drawn at one spot.
+SIGHT = (195, -338, 229)
+
 # How often each kind of step has been checked, so that none goes untried.
 SEEN = collections.Counter()
 
@@ -299,18 +302,68 @@ def check_finished(sheet, color_of):
         assert sorted(drawn) == sorted(wanted), "the Finished card shows some other assembly"
 
 
+def from_behind(cubes):
+    return frozenset((-x, -y, z) for x, y, z in cubes)
+
+
+@functools.lru_cache(maxsize=None)
+def blocks_sight(offset, start):
+    """Whether the line from a point to the viewer meets the cube whose low corner is at `offset`."""
+    spans = [((low - at) / pace, (low + 1 - at) / pace) for low, at, pace in zip(offset, start, SIGHT)]
+    enters, leaves = max(map(min, spans)), min(map(max, spans))
+    return enters <= leaves and leaves > 0
+
+
+def shows(piece, others):
+    """Whether the middle of one of the piece's faces can be seen."""
+    return any(
+        not any(blocks_sight(offset, middle) for offset in shifted(piece | others, cube, -1))
+        for cube in piece
+        for middle in [(0.5, 0.5, 1), (0.5, 0, 0.5), (1, 0.5, 0.5)]
+    )
+
+
+def read_seated(card, color, built, target):
+    """Returns where a step's piece ends up, after checking that its second picture lets one see."""
+    _, seated = with_class(card, "picture")
+    labels = [hint.text for hint in with_class(card, "hint")]
+    turn = from_behind if "from behind" in labels else frozenset
+    piece = turn(cubes_in(seated, color))
+    assert turn(cubes_in(seated)) == built | piece
+    check_footprint(seated, turn(target))
+
+    if shows(piece, built):
+        wanted = []
+    elif shows(from_behind(piece), from_behind(built)):
+        wanted = ["goes in out of sight", "from behind"]
+    else:
+        wanted = ["goes in out of sight", "hidden inside"]
+    assert labels == wanted, "a step hides its piece, or has the wrong view"
+    SEEN.update(f"labeled {label}" for label in labels[1:])
+
+    [divider, *_] = numbers(card.find("{*}path").get("d"))
+    sides = [float(hint.get("x")) > divider for hint in with_class(card, "hint")]
+    assert sides in ([], [False, True]), "a label is on the wrong picture"
+
+    overlays = with_class(seated, "through")
+    assert overlays == ([seated[-1]] if "hidden inside" in labels else [])
+    for overlay in overlays:
+        assert cubes_in(overlay) == cubes_in(overlay, color) == piece
+        check_painting_order(overlay)
+    return piece
+
+
 def follow_steps(sheet, parts, target):
     """Slides each piece in as the sheet says. Returns the pieces in order, and each cube's color."""
     built, placed, unused, color_of = frozenset(), (), dict(parts), {}
     for number, card in enumerate(with_class(sheet, "step"), 1):
         assert with_class(card, "heading")[0].text == str(number)
         color, shape = unused.pop(with_class(card, "badge")[0].text)
-        words = card.findall("{*}text")[-1].text
+        words = card.findall("{*}text")[2].text
         [(phrase, side)] = [entry for entry in SIDES.items() if entry[0] in words]
-        moving, seated = with_class(card, "picture")
-        piece = cubes_in(seated, color)
+        moving, _ = with_class(card, "picture")
+        piece = read_seated(card, color, built, target)
         assert normal(piece) in orientations(shape), "a step shows some other shape"
-        assert cubes_in(seated) == built | piece
 
         path = [shifted(piece, side, distance) for distance in range(125)]
         assert not any(stop & built for stop in path), "a piece passes through another"
@@ -322,7 +375,6 @@ def follow_steps(sheet, parts, target):
 
         check_arrow(moving, piece, side, distance)
         check_footprint(moving, target)
-        check_footprint(seated, target)
         placed += (piece,)
         is_warned = "Steady it" in words
         assert is_warned == may_tip(placed), "a warning is wrong or missing"
@@ -530,6 +582,15 @@ def main():
         ]:
             check(f"{solid} --last {last} -s {last}", cube_count)
 
+    # A small piece often ends up out of sight, and in a cup it can be hidden from behind as well.
+    # With seed 46, the middle of a face shows by less than half a unit.
+    with open("cup.txt", "w") as plan:
+        plan.write("####\n" * 4 + "\n####\n#..#\n#..#\n####\n" * 3)
+    for seed in range(95, 115):
+        check(f"--last 3 -s {seed}", 27, recount=False)
+    for seed in *range(15, 25), 46:
+        check(f"--plan cup.txt --last 3 -s {seed}", 52, recount=False)
+
     # A move from behind is rare.
     check("arch -s 5", 32)
 
@@ -568,7 +629,9 @@ def main():
         check(f"--plan {name} -p 2 -s 1", text.count("#"))
 
     print(dict(SEEN))
-    assert set(SEEN) == {*SIDES, "warned", "steady", "recut", "kept"}
+    assert set(SEEN) == {
+        *SIDES, "warned", "steady", "recut", "kept", "labeled from behind", "labeled hidden inside",
+    }
 
 
 if __name__ == "__main__":
