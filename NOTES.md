@@ -23,6 +23,7 @@ None.
 15. A folder gets all the pages of one puzzle, or none.
 16. With `--last N`, the final step always puts in a piece of exactly N cubes.
 17. Every seed keeps its pieces, letters, poses, order and report. Its drawings change only as I ask.
+18. Every step shows where its piece ends up.
 
 ## Other rules
 - Only the solid's rotations are symmetries. If the pieces can also build the mirror image of the answer,
@@ -44,6 +45,7 @@ None.
   orders that end with any piece of N cubes, and a cut that has none "couldn't be slid together".
 - With `--last`, a solid that's too small for its pieces is refused in words that name `--last`, and a run
   that gives up suggests another `--last`, even if it only ran out of time.
+- A step's view from behind is at the scale of the other steps' second pictures, unless it has to shrink to fit.
 - Pieces are lettered by size and shape, and posed by shape alone, so their cards don't spoil the answer.
 - A sprawling piece shrinks to fit its card.
 - Unless the solid is a plain block, its layers are drawn ahead of the pieces, in its one wood color and

@@ -28,6 +28,10 @@ A top-heavy solid is refused, and a puzzle that would tip when finished is recut
 may still say "Steady it". `--allow-tipping` turns off both. To remake an older sheet's puzzle that tips,
 add it to the command on that sheet.
 
+Each step has two pictures, of the piece on its way in and then in place. If it ends up hidden, so that the
+middle of none of its faces shows, the first says "goes in out of sight" and the second is "from behind". If
+it's hidden from there too, the second shows it from the front, through the others, and says "hidden inside".
+
 ## The last piece
 
     out/cubecut --last 4 -o puzzle.svg               # a small last piece is less work to sand
@@ -109,9 +113,9 @@ is it proved that the program always finishes, or can't crash.
 - Reading a size or a plan, that a seed repeats, and that a failed run leaves the old sheet whole.
 - The drawings. test/read_the_sheet.py reads the pieces and steps back from the SVG, follows the steps,
   and counts the ways again with a solver of its own, except for a 5x5x5 cube in 12. It checks the solid's
-  layers, the arrows, the "Steady it" warnings, the squares on the table and the Finished card, and that
-  each drawing stays in its card and clear of the others. The width of text is an estimate, since fonts
-  differ.
+  layers, the arrows, the "Steady it" warnings, the squares on the table and the Finished card, that each
+  step shows where its piece ends up, and that each drawing stays in its card and clear of the others. The
+  width of text is an estimate, since fonts differ.
 - The pages. test/read_the_pages.py checks that their cards are the sheet's, and measures the margins, the
   text and the overlaps. It glues up each piece from the templates' squares and numbers, and checks their
   true size, the dots, the joints and the summary.

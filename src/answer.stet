@@ -1,4 +1,4 @@
-// The drawings of the assembly. They all look from the same place, so the solid never has to move.
+// The drawings of the assembly. Each move is seen from the front, so the solid never has to turn.
 import markup
 import ./balance
 import ./grid { Cube, Direction }
@@ -10,7 +10,16 @@ import ./turns { Turn }
 import ./view { Point }
 
 // One step, as it looks on the way in and once it's done.
-pub data Frame { label: Label, instruction: Text, moving: Picture, seated: Picture }
+pub data Frame {
+  label: Label,
+  instruction: Text,
+  moving: Picture,
+  seated: Picture,
+  hidden: HiddenView?,
+}
+
+// What to show in place of a `seated` picture that hides its piece.
+pub data HiddenView { picture: Picture, caption: Text }
 
 pub fn frames(design: Puzzle, pieces: [Part]) -> List<Frame> {
   floor = footprint(design.target.cubes)
@@ -27,12 +36,36 @@ pub fn frames(design: Puzzle, pieces: [Part]) -> List<Frame> {
         .under(picture.cubes(copy earlier + approaching))
         .under(arrow(step, distance, placed)),
       seated: floor.under(picture.cubes(copy earlier + picture.painted(step.cubes, label.paint()))),
+      hidden: hidden_view(step.cubes, label.paint(), earlier, design.target.cubes),
     })
 
     earlier += picture.painted(step.cubes, Paint { fill: label.pale, edge: "#857b70" })
   }
 
   drawn
+}
+
+// Returns none if the seated piece shows from the front.
+fn hidden_view(piece: [Cube], paint: Paint, earlier: [PaintedCube], target: [Cube]) -> HiddenView? {
+  placed = earlier.map(item => item.cube)
+  if not view.is_hidden(piece, placed) { return none }
+
+  scene = copy earlier + picture.painted(piece, paint)
+  turn = view.about_face
+  if not view.is_hidden(turn.in_place(piece), turn.in_place(placed)) {
+    turned = scene.map(item => PaintedCube { ..item, cube: turn.apply(item.cube) })
+    behind = footprint(turn.in_place(target)).under(picture.cubes(turned))
+    return HiddenView { picture: behind, caption: "from behind" }
+  }
+
+  front = footprint(target).under(picture.cubes(scene))
+  HiddenView { picture: front.under(showing_through(piece, paint)), caption: "hidden inside" }
+}
+
+// Dashed edges and a see-through color keep the piece from seeming to be in front of the others.
+fn showing_through(piece: [Cube], paint: Paint) -> Picture {
+  Picture { svg, bounds } = picture.cubes(picture.painted(piece, paint))
+  Picture { svg: "<g class='through' opacity='0.7' stroke-dasharray='3 2'>{svg}</g>", bounds }
 }
 
 // Draws the whole solid after a turn, with each piece in its own color.

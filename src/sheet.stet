@@ -219,18 +219,34 @@ pub fn step_cards(design: Puzzle, pieces: [Part]) -> Deck {
   var cards = List<Html>()
   for index, frame in frames {
     moving_percent = picture.percent_to_fit([frame.moving], 276, height)
+
+    // A view from behind may be taller, and then it shrinks by itself.
+    seated = frame.hidden?.picture else frame.seated
+    percent = min(seated_percent, picture.percent_to_fit([seated], 146, height))
+
+    // Captions line up with the Finished card's, but move down rather than shrink a picture.
+    tallest = max(frame.moving.bounds.height() * moving_percent, seated.bounds.height() * percent)
+    caption_y = max(card_height - 22, middle + tallest / 200 + 10)
     cards.push("""
       <g class='step'><text class='heading' x='16' y='35'>{index + 1}</text>{badge(frame.label, 64)}
       <text x='86' y='32'>{frame.instruction}</text>
       {frame.moving.centered(152, middle, moving_percent)}
       <path d='M302 60V{card_height - 20}' stroke='#eee8dd'/>
-      {frame.seated.centered(388, middle, seated_percent)}</g>
+      {seated.centered(388, middle, percent)}{captions(frame, caption_y)}</g>
       """)
   }
 
   cards.push(finished_card(design, pieces, card_height))
   note = "Turn each piece as it's drawn, and move it along the arrow. The squares on the table mark the solid's base."
   Deck { heading: "The answer", note, cards, columns: step_columns, card_height }
+}
+
+fn captions(frame: answer.Frame, y: Int) -> Html {
+  hidden = frame.hidden else return ""
+  """
+    <text class='hint' x='152' y='{y}'>goes in out of sight</text>
+    <text class='hint' x='388' y='{y}'>{hidden.caption}</text>
+    """
 }
 
 fn finished_card(design: Puzzle, pieces: [Part], height: Int) -> Html {

@@ -32,12 +32,14 @@ pub fn corners(cube: Cube, face: Face) -> List<Point> {
 
 pub fn midpoint(a: Point, b: Point) -> Point { Point { x: (a.x + b.x) / 2, y: (a.y + b.y) / 2 } }
 
-// Returns whether the point is in the cube's outline.
-pub fn covers(cube: Cube, point: Point) -> Bool {
+fn Point.times(self, zoom: Int) -> Point { Point { x: @x * zoom, y: @y * zoom } }
+
+// Returns whether the point is in the cube's outline, when that's drawn `zoom` times as large.
+pub fn covers(cube: Cube, point: Point, zoom: Int = 1) -> Bool {
   Face.all.any(face => {
     outline = corners(cube, face)
     every index in 0..4 {
-      not is_right_of(outline[index], outline[(index + 1) % 4], point)
+      not is_right_of(outline[index].times(zoom), outline[(index + 1) % 4].times(zoom), point)
     }
   })
 }
@@ -46,13 +48,20 @@ fn is_right_of(from: Point, to: Point, point: Point) -> Bool {
   (to.x - from.x) * (point.y - from.y) > (to.y - from.y) * (point.x - from.x)
 }
 
-// Returns whether the middle of one of the cube's faces shows, when it's drawn with the others.
-pub fn is_visible(cube: Cube, cubes: [Cube]) -> Bool {
+// Returns whether the middle of one of the cube's faces shows, when it's drawn with the others. The
+// middle is rounded to a whole point, so it takes a zoom of 2 to be exact.
+pub fn is_visible(cube: Cube, cubes: [Cube], zoom: Int = 1) -> Bool {
   Face.all.any(face => {
     outline = corners(cube, face)
-    middle = midpoint(outline[0], outline[2])
-    not cubes.any(other => nearness(other) > nearness(cube) and covers(other, middle))
+    middle = midpoint(outline[0].times(zoom), outline[2].times(zoom))
+    not cubes.any(other => nearness(other) > nearness(cube) and covers(other, middle, zoom))
   })
+}
+
+// Returns whether the middle of none of the piece's faces shows, when it's drawn with the others.
+pub fn is_hidden(piece: [Cube], others: [Cube]) -> Bool {
+  scene = copy piece + others
+  not piece.any(cube => is_visible(cube, scene, zoom: 2))
 }
 
 // Shows a shape from behind.

@@ -43,3 +43,14 @@ test "a long piece lies across the page, where its plan has the most room" {
   piece = grid.block(2, 9, 1) + shape("001 011 121")
   expect grid.extent(best_pose(piece)) == Cube { x: 9, y: 2, z: 2 }
 }
+
+test "a piece is hidden unless one of its cubes shows" {
+  (piece, hides) = each((shape("020 120 010"), true), (shape("020 120 220"), false))
+  expect is_hidden(piece, grid.block(3, 3, 3).filter(cube => not piece.has(cube))) == hides
+}
+
+// The middle of the cube's top is less than half a point from the edge between these two.
+test "a piece is hidden only by a cube that really covers a face's middle" {
+  expect is_hidden(shape("020"), shape("010 120 112"))
+  expect not is_hidden(shape("020"), shape("010 120 101"))
+}
