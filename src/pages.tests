@@ -33,6 +33,13 @@ test "a page declares its paper's real size" {
   expect counts(pages, size) == [1, 1]
 }
 
+test "every page asks to be printed on its own paper, with no margins added" {
+  (paper, size) = each((booklet.Paper.letter, "215.9mm 279.4mm"), (booklet.Paper.a4, "210mm 297mm"))
+  design = design_of(solid.parse("2x2x2"), 2, 1)
+  pages = draw(design, Job { ..usual_job(), paper }, CubeSize.read("20mm"))
+  expect counts(pages, "@page \{ size: {size}; margin: 0 }") == [1, 1, 1]
+}
+
 test "the solid's layers run on to further pages" {
   // Each layer is 32 cubes wide and 20 deep, so a row has just one.
   ell = "{"#\n".repeat(19)}{"#".repeat(32)}\n"
