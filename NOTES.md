@@ -24,6 +24,7 @@ None.
 16. With `--last N`, the final step always puts in a piece of exactly N cubes.
 17. Every seed keeps its pieces, letters, poses, order and report. Its drawings change only as I ask.
 18. Every step shows where its piece ends up.
+19. By default, every page prints at actual size on one sheet, on either paper.
 
 ## Other rules
 - Only the solid's rotations are symmetries. If the pieces can also build the mirror image of the answer,

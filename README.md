@@ -58,7 +58,8 @@ has to be missing or empty, and gets all of the pages or none. An empty one is r
 Each set's first page gives the command that makes the puzzle again. With `--last`, only the answer's
 does, since the command would tell whoever reads it which piece goes in last.
 
-Print at actual size, and measure the 100 mm line on a bench page. Put a cube on each colored square. A dot
+Each page tells a browser its paper size and asks for no margins, so that it prints at actual size on one
+sheet. To be sure, measure the 100 mm line on a bench page. Put a cube on each colored square. A dot
 means that the cube is glued to one beneath it, and the row and column numbers line up the layers, and the
 parts of a layer that's too big for a page. The first bench page, and a second line on standard error, say
 what you'll need:
@@ -119,6 +120,8 @@ is it proved that the program always finishes, or can't crash.
 - The pages. test/read_the_pages.py checks that their cards are the sheet's, and measures the margins, the
   text and the overlaps. It glues up each piece from the templates' squares and numbers, and checks their
   true size, the dots, the joints and the summary.
+- That a page prints at actual size on one sheet. test/print_the_pages.py measures what Chromium prints by
+  default, and no other browser is tried.
 - That the puzzle and bench pages stay the same when the same pieces go in other places, in another order,
   and that they don't mention `--last`.
 - That a folder gets all the pages or none, through a kill, a power cut, a failing disk or two runs at once.

@@ -41,6 +41,13 @@ const style: Html = """
   </style>
   """
 
+// Without this, a browser adds margins of its own, and shrinks the page to fit inside them. The
+// sizes are written out, since a value can't be put into a style.
+table print_style(paper: Paper) -> Html {
+  :a4     => "<style>@page \{ size: 210mm 297mm; margin: 0 }</style>"
+  :letter => "<style>@page \{ size: 215.9mm 279.4mm; margin: 0 }</style>"
+}
+
 pub type Booklet { kind: Kind, job: Job, legend: Block?, layout: Layout }
 
 // A legend goes at the foot of every page.
@@ -116,6 +123,7 @@ fn Booklet.draw_page(self, index: Int) -> Text {
     <title>{footer}</title>
     {sheet.style}
     {style}
+    {print_style(@job.paper)}
     {picture.definitions()}<g transform='translate({number(margin)} {number(margin)})'>
     {@layout.draw_page(index)}{legend}<text class='footer' y='{baseline}'>{footer}</text>
     </g>
