@@ -438,3 +438,28 @@ test "a step whose piece ends up hidden says so, and shows it another way" with 
       == ["{step} goes in out of sight", "{step} {label}"]
   })
 }
+
+// Returns the scale of each piece's plan, which is the third picture on its card.
+fn plan_scales(svg: Str) -> List<Text> {
+  cards = svg.split_text("class='part'").list()
+  cards[1..].map(card => Text(card.split_text("scale(").list()[3].cut(')').0))
+}
+
+test "a sprawling piece keeps its plan, and doesn't shrink a small piece's" with scenarios {
+  set_time_limit(120s)
+  with_tool(() => {
+    base = "{"#\n".repeat(30)}#{".".repeat(60)}#\n{"#".repeat(62)}\n"
+    write_file("tripod.txt", base + "\n{".\n".repeat(31)}#\n".repeat(31))
+    made = run_command("--plan tripod.txt --pieces 2 --last 3 --seed 1")
+    expect plan_scales(made.stdout) == ["1.00", "0.03"]
+  })
+}
+
+// A square of 1.6 mm takes a scale of 0.55.
+test "plans that would be too small in one row are printed in several" with scenarios {
+  with_tool(() => {
+    expect run_command("10x6x2 -p 2 -s 1 --pages out").exit_code == 0
+    svg = read_file("out/puzzle-001.svg") else panic("there's a puzzle page")
+    expect plan_scales(svg) == ["0.58", "0.58"]
+  })
+}
