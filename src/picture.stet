@@ -41,8 +41,11 @@ pub fn Picture.under(self, above: Picture) -> Picture {
   Picture { svg: "{@svg}{above.svg}", bounds: @bounds.union(above.bounds) }
 }
 
+// No picture grows, or shrinks to nothing.
+pub type Percent = Int where 1 <= it <= 100
+
 // Draws the picture at a percentage of its size, with its center at x and y.
-pub fn Picture.centered(self, x: Int, y: Int, percent: Int) -> Html {
+pub fn Picture.centered(self, x: Int, y: Int, percent: Percent) -> Html {
   left = x - (@bounds.left + @bounds.right) * percent / 200
   top = y - (@bounds.top + @bounds.bottom) * percent / 200
   scale = (F64(percent) / 100.0).to_fixed(2)

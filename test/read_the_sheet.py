@@ -151,6 +151,31 @@ def read_part(card):
     return with_class(card, "badge")[0].text, (color, cubes)
 
 
+def plan_percent(piece, per_row):
+    """The largest whole percentage, up to 100, at which the piece's layers fit their room on a card."""
+    width, depth, height = (max(axis) + 1 for axis in zip(*piece))
+    across = per_row * (15 * width + 16) - 16
+    down = math.ceil(height / per_row) * (15 * depth + 32) - 16
+    return min(100, 100 * 284 // across, 100 * 88 // down)
+
+
+def check_plans(sheet, shapes):
+    """Plans have one row and one scale if that's at least half size. If not, each is at its largest."""
+    plans = [with_class(card, "picture")[2] for card in with_class(sheet, "part")]
+    shared = min(plan_percent(shape, len(plan)) for shape, plan in zip(shapes, plans))
+    for shape, plan in zip(shapes, plans):
+        percent = round(100 * numbers(plan.get("transform"))[-1])
+        corners = [tuple(numbers(layer.get("transform"))[::-1]) for layer in plan]
+        assert corners == sorted(set(corners)), "a plan's layers are out of order"
+        rows = len({top for top, _ in corners})
+        if shared >= 50:
+            assert (percent, rows) == (shared, 1), "the plans aren't drawn alike"
+        else:
+            largest = max(plan_percent(shape, per_row) for per_row in range(1, len(plan) + 1))
+            assert percent == largest > 0, f"a plan is at {percent}%, and could be at {largest}%"
+            SEEN.update(["plan in one row" if rows == 1 else "plan in rows"])
+
+
 def check_solid_layers(sheet, target):
     """Unless the solid is a plain block, its layers show just its cubes, ahead of the pieces."""
     width, depth, height = (max(axis) + 1 for axis in zip(*target))
@@ -527,6 +552,7 @@ def check(arguments, cube_count, recount=True):
     assert "--allow-tipping" in arguments or not may_tip(pieces), "the finished puzzle may tip"
     if last := re.search(r"--last (\d+)", arguments):
         assert len(pieces[-1]) == int(last[1]), "the last piece has another size"
+    check_plans(sheet, shapes)
     check_solid_layers(sheet, target)
     check_finished(sheet, color_of)
     check_layout(sheet)
@@ -621,6 +647,7 @@ def main():
         "wall": ["#" * 62, "#" * 61],
         "beam": ["#" * 122, "##" + "." * 119 + "#"],
         "pier": ["# " * 122, "# # " + ". " * 119 + "#"],
+        "tripod": ["# " * 11 + "#" * 20] + [". " * 11 + "#"] * 11,
         "block": ["... ... ...", "... .## .##", "... .## .##"],
     }.items():
         text = "\n\n".join("\n".join(layer.split()) for layer in layers)
@@ -631,6 +658,7 @@ def main():
     print(dict(SEEN))
     assert set(SEEN) == {
         *SIDES, "warned", "steady", "recut", "kept", "labeled from behind", "labeled hidden inside",
+        "plan in one row", "plan in rows",
     }
 
 
