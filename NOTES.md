@@ -25,6 +25,7 @@ None.
 17. Every seed keeps its pieces, letters, poses, order and report. Its drawings change only as I ask.
 18. Every step shows where its piece ends up.
 19. By default, every page prints at actual size on one sheet, on either paper.
+20. No drawing shrinks to nothing.
 
 ## Other rules
 - Only the solid's rotations are symmetries. If the pieces can also build the mirror image of the answer,
@@ -48,7 +49,7 @@ None.
   that gives up suggests another `--last`, even if it only ran out of time.
 - A step's view from behind is at the scale of the other steps' second pictures, unless it has to shrink to fit.
 - Pieces are lettered by size and shape, and posed by shape alone, so their cards don't spoil the answer.
-- A sprawling piece shrinks to fit its card.
+- A drawing shrinks by whole percents. A plan that's scaled by itself takes the fewest rows that make it largest.
 - Unless the solid is a plain block, its layers are drawn ahead of the pieces, in its one wood color and
   facing as in the steps. They run left to right from the base up, in as many rows as they need. They
   shrink only if a single layer is too wide for the page, at over 62 cubes.

@@ -3,8 +3,13 @@
 Cuts a small solid into a block puzzle that you can glue from wooden cubes. It recuts until the pieces
 fit in just one way, can be slid into place one at a time, and stand when they're all in. The result is
 one SVG sheet, or a folder of pages to print. It has the solid layer by layer, unless that's a plain
-block, then each piece from two sides and layer by layer, and then the answer step by step. A sprawling
-piece shrinks to fit its card, so it may need zooming, and so may a solid that's over 62 cubes wide.
+block, then each piece from two sides and layer by layer, and then the answer step by step.
+
+A sprawling piece shrinks to fit its card, so it may need zooming, and so may a solid that's over 62 cubes
+wide. The pieces' layer plans share one scale, unless that would be under half size. Then each is scaled by
+itself, up to full size, with its layers in as many rows as make it largest, from left to right and from the
+base up. A very sprawling piece may still be unreadable on paper, so glue it from the full-size templates
+that `--pages` and `--cube` give.
 
 Build it with `stet release -o out/cubecut`, and then:
 
@@ -115,8 +120,8 @@ is it proved that the program always finishes, or can't crash.
 - The drawings. test/read_the_sheet.py reads the pieces and steps back from the SVG, follows the steps,
   and counts the ways again with a solver of its own, except for a 5x5x5 cube in 12. It checks the solid's
   layers, the arrows, the "Steady it" warnings, the squares on the table and the Finished card, that each
-  step shows where its piece ends up, and that each drawing stays in its card and clear of the others. The
-  width of text is an estimate, since fonts differ.
+  step shows where its piece ends up, the plans' scales, and that each drawing stays in its card and clear of
+  the others. The width of text is an estimate, since fonts differ.
 - The pages. test/read_the_pages.py checks that their cards are the sheet's, and measures the margins, the
   text and the overlaps. It glues up each piece from the templates' squares and numbers, and checks their
   true size, the dots, the joints and the summary.

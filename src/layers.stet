@@ -19,32 +19,46 @@ pub fn draw_some(shape: [Cube], paint: Paint, per_row: Int, from: Int, to: Int) 
   require shape.size > 0 and per_row >= 1 and from < to
 
   size = grid.extent(shape)
-  across = size.x * cell + layer_gap
-  down = size.y * cell + label_height + layer_gap
   var layers = List<Html>()
   for z in from..to {
-    x = (z - from) % per_row * across
-    y = (z - from) / per_row * down
+    x = (z - from) % per_row * across(size)
+    y = (z - from) / per_row * down(size)
     layers.push("<g class='layer' transform='translate({x} {y})'>{layer(shape, z, paint)}</g>")
   }
 
-  right = min(to - from, per_row) * across - layer_gap
-  bottom = (to - from).ceil_div(per_row) * down - layer_gap
-  Picture { svg: "{layers}", bounds: Bounds { left: 0, top: 0, right, bottom } }
+  Picture { svg: "{layers}", bounds: bounds(Cube { ..size, z: to - from }, per_row) }
+}
+
+// These are the distances from one layer to the next, for a shape whose extent is `size`.
+fn across(size: Cube) -> Int { size.x * cell + layer_gap }
+fn down(size: Cube) -> Int { size.y * cell + label_height + layer_gap }
+
+pub fn bounds(size: Cube, per_row: Int) -> Bounds {
+  right = min(size.z, per_row) * across(size) - layer_gap
+  bottom = size.z.ceil_div(per_row) * down(size) - layer_gap
+  Bounds { left: 0, top: 0, right, bottom }
+}
+
+// Returns how many layers to put in a row, to draw a shape of this extent as large as the room
+// allows. It takes no more rows than that needs.
+pub fn best_per_row(size: Cube, width: Int, height: Int) -> Int {
+  choices = List.filled_by(size.z, extra_rows => size.z.ceil_div(extra_rows + 1))
+  choices.min_by(per_row => -bounds(size, per_row).percent_to_fit(width, height))
+    else panic("a shape has a layer")
 }
 
 // Returns how many of the shape's layers fit side by side. One that's too wide gets its own row.
 pub fn per_row_within(shape: [Cube], width: Int) -> Int {
   require shape.size > 0
 
-  max((width + layer_gap) / (grid.extent(shape).x * cell + layer_gap), 1)
+  max((width + layer_gap) / across(grid.extent(shape)), 1)
 }
 
 // Returns how many rows of the shape's layers fit one above another.
 pub fn rows_within(shape: [Cube], height: Int) -> Int {
   require shape.size > 0
 
-  (height + layer_gap).floor_div(grid.extent(shape).y * cell + label_height + layer_gap)
+  (height + layer_gap).floor_div(down(grid.extent(shape)))
 }
 
 fn layer(shape: [Cube], z: Int, paint: Paint) -> Html {

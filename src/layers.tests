@@ -12,3 +12,9 @@ test "later layers start at the top left, and keep their names" {
   expect drawn.svg.text().contains(each("translate(0 0)", ">+3<"))
   expect drawn.bounds == Bounds { left: 0, top: 0, right: 30, bottom: 31 }
 }
+
+test "layers take more rows only if that makes them larger" {
+  size = Cube { x: 10, y: 2, z: 6 }
+  expect [100, 284, 980].map(width => best_per_row(size, width, 88)) == [2, 3, 6]
+  expect best_per_row(size, 2000, 2000) == 6
+}

@@ -74,3 +74,8 @@ pub fn Part.back(self) -> Picture {
 pub fn Part.plan(self) -> Picture {
   layers.draw(@pose, @label.paint(), per_row: grid.extent(@pose).z)
 }
+
+// Draws the layers in as many rows as let the plan be largest in this room.
+pub fn Part.plan_within(self, width: Int, height: Int) -> Picture {
+  layers.draw(@pose, @label.paint(), layers.best_per_row(grid.extent(@pose), width, height))
+}

@@ -34,6 +34,10 @@ pub fn Bounds.union(self, other: Bounds) -> Bounds {
 pub fn Bounds.width(self) -> Int { @right - @left }
 pub fn Bounds.height(self) -> Int { @bottom - @top }
 
+pub fn Bounds.percent_to_fit(self, width: Int, height: Int) -> Int {
+  min(100, min(100 * width / @width(), 100 * height / @height()))
+}
+
 pub data Picture { svg: Html, bounds: Bounds }
 
 // Draws `above` over this picture.
@@ -56,8 +60,7 @@ pub fn Picture.centered(self, x: Int, y: Int, percent: Percent) -> Html {
 pub fn percent_to_fit(pictures: [Picture], width: Int, height: Int) -> Int {
   var percent = 100
   for picture in pictures {
-    percent = min(percent, 100 * width / picture.bounds.width())
-    percent = min(percent, 100 * height / picture.bounds.height())
+    percent = min(percent, picture.bounds.percent_to_fit(width, height))
   }
 
   percent

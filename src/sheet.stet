@@ -15,7 +15,10 @@ const margin = 40
 const gutter = 12
 const header_height = 190
 pub const heading_height = 64
+const part_columns = 3
 const part_card_height = 310
+const plan_width = card_width(part_columns) - 28
+const plan_height = 88
 pub const solid_room = card_width(1) - 28
 pub const solid_padding = 40
 const step_columns = 2
@@ -184,28 +187,36 @@ fn badge(label: Label, x: Int) -> Html {
 }
 
 pub fn part_cards(pieces: [Part]) -> Deck {
-  columns = 3
-  width = card_width(columns)
+  width = card_width(part_columns)
 
   // All of the pieces are drawn to one scale.
   views = pieces.map(part => part.front()) + pieces.map(part => part.back())
   view_percent = picture.percent_to_fit(views, width / 2 - 16, 130)
-  plan_percent = picture.percent_to_fit(pieces.map(part => part.plan()), width - 28, 88)
+  plan_percent = picture.percent_to_fit(pieces.map(part => part.plan()), plan_width, plan_height)
 
   var cards = List<Html>()
   for part in pieces {
+    (plan, percent) = scaled_plan(part, plan_percent)
     cards.push("""
       <g class='part'>{badge(part.label, 28)}<text x='50' y='32'>{part.pose.size} cubes</text>
       {part.front().centered(width / 4 + 2, 115, view_percent)}
       <text class='hint' x='{width / 4 + 2}' y='196'>from the front</text>
       {part.back().centered(width * 3 / 4 - 2, 115, view_percent)}
       <text class='hint' x='{width * 3 / 4 - 2}' y='196'>from behind</text>
-      {part.plan().centered(width / 2, 256, plan_percent)}</g>
+      {plan.centered(width / 2, 256, percent)}</g>
       """)
   }
 
   note = "Each piece is shown from two sides, and then layer by layer from above, with its front toward you."
-  Deck { heading: "The pieces", note, cards, columns, card_height: part_card_height }
+  Deck { heading: "The pieces", note, cards, columns: part_columns, card_height: part_card_height }
+}
+
+// Plans give up their shared scale if it's under half size, and then each is as large as it can be.
+fn scaled_plan(part: Part, shared_percent: Int) -> (Picture, Int) {
+  if shared_percent >= 50 { return (part.plan(), shared_percent) }
+
+  plan = part.plan_within(plan_width, plan_height)
+  (plan, picture.percent_to_fit([plan], plan_width, plan_height))
 }
 
 pub fn step_cards(design: Puzzle, pieces: [Part]) -> Deck {

@@ -637,6 +637,11 @@ def main():
     for solid, last in itertools.product(["62x2x1", "1x62x2", "2x1x62"], [3, 121]):
         check(f"{solid} -p 2 --last {last} -s 1", 124)
 
+    # One piece sprawls in all three directions.
+    with open("tripod.txt", "w") as plan:
+        plan.write("#\n" * 10 + f"#{'.' * 18}#\n{'#' * 20}\n" + ("\n" + ".\n" * 11 + "#\n") * 11)
+    check("--plan tripod.txt -p 2 --last 3 -s 1", 43)
+
     # Solids whose layers are hidden in one view, or hard to lay out, and a block in a margin of gaps.
     for name, layers in {
         "hollow": ["### ### ###", "### #.# ###", "### ### ###"],
@@ -647,7 +652,6 @@ def main():
         "wall": ["#" * 62, "#" * 61],
         "beam": ["#" * 122, "##" + "." * 119 + "#"],
         "pier": ["# " * 122, "# # " + ". " * 119 + "#"],
-        "tripod": ["# " * 11 + "#" * 20] + [". " * 11 + "#"] * 11,
         "block": ["... ... ...", "... .## .##", "... .## .##"],
     }.items():
         text = "\n\n".join("\n".join(layer.split()) for layer in layers)
