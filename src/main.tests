@@ -463,3 +463,14 @@ test "plans that would be too small in one row are printed in several" with scen
     expect plan_scales(svg) == ["0.58", "0.58"]
   })
 }
+
+test "only the template that has loose cubes says so" with scenarios {
+  with_tool(() => {
+    expect run_command("4x4x4 -p 4 -s 9 --pages out --cube 10mm").exit_code == 0
+    names = names_in("out") else panic("the pages were saved")
+    svg = names.words().map(name => read_file("out/{name}") else panic("it was listed")).join("")
+    warned = svg.split_text("class='template'").filter(template => template.contains("loose"))
+    expect warned.size == 1 and warned[0].contains(">Piece D, layer 2 (+1)<")
+    expect warned[0].contains(">4 loose cubes: prop them up<")
+  })
+}
