@@ -185,6 +185,22 @@ def count_joints(piece):
     return sum(math.dist(a, b) == 1 for a, b in itertools.combinations(piece, 2))
 
 
+def check_loose(detail, cubes, z, piece):
+    """A template counts those of its own cubes that nothing holds once its layer is glued."""
+    held = {cube for cube in piece if cube[2] == 0}
+    free = {cube for cube in piece if 0 < cube[2] <= z}
+    while held := {a for a in free for b in held if math.dist(a, b) == 1}:
+        free -= held
+    count = sum((column - 1, row - 1, z) in free for column, row in cubes)
+    wanted = {0: [], 1: ["1 loose cube: prop it up"]}.get(count, [f"{count} loose cubes: prop them up"])
+    found = [phrase for phrase in detail.split(", ") if "loose" in phrase]
+    assert found == wanted, f"a template says {found}, not {wanted}"
+    if count:
+        SEEN.update(["one loose" if count == 1 else "several loose"])
+    if count < sum(cube[2] == z for cube in free):
+        SEEN.update(["loose in another part"])
+
+
 def check_templates(bench, pieces, edge, paper):
     """Gluing the templates makes each piece just as it's posed on its card."""
     glued, dots, layers = collections.defaultdict(list), collections.defaultdict(list), []
@@ -200,6 +216,7 @@ def check_templates(bench, pieces, edge, paper):
 
             z = int(layer) - 1
             cubes, dotted = read_template(page, template, edge)
+            check_loose(detail, cubes, z, pieces[letter])
             glued[letter] += [(column - 1, row - 1, z) for column, row in cubes]
             dots[letter] += [(column - 1, row - 1, z) for column, row in dotted]
             layers.append(((letter, z), re.findall(r"part (\d+) of (\d+)", detail)))
@@ -278,6 +295,11 @@ SIZES = ["5mm", "0.75in", "19.0501mm", "1.2345in", "61.1666mm", "61.1667mm", "74
 for seed, (solid, paper, size) in enumerate(itertools.product(SOLIDS, PAPERS, SIZES)):
     check(f"{solid} -s {seed % 10}", paper, size)
 
+# Large pieces often have cubes that hang from a higher layer.
+for seed, (paper, size) in enumerate(itertools.product(PAPERS, ["5mm", "20mm", "100mm"])):
+    check(f"5x5x5 -p 6 -s {seed}", paper, size)
+    check("4x4x4 -p 4 -s 9", paper, size)
+
 # Layers that are too wide, too deep or too many for one page.
 PLANS = {
     "beam": ["#" * 122, "##" + "." * 119 + "#"],
@@ -304,4 +326,6 @@ for paper, size in ("a4", "5mm"), ("a4", "3.937in"), ("letter", "20mm"):
     check(f"{'0' * 20000}3x3x3 -s {2**64 - 1}", paper, size)
 
 print(dict(SEEN))
-assert set(SEEN) == {"dotted", "flat", "whole", "split"}
+assert set(SEEN) == {
+    "dotted", "flat", "whole", "split", "one loose", "several loose", "loose in another part",
+}
