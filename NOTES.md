@@ -80,6 +80,7 @@ None.
 - `--cube` may start with its point, as in `.75in`, and has no sign or space. A fifth decimal is refused
   even if it's 0.
 - A piece's first template gives its number of glue joints, which are the faces that its cubes share.
+- Each part of a split layer counts its own loose cubes. A cube that's held through another part isn't loose.
 - A hidden file makes a folder "not empty" too. A `--pages` that names a file exits with 2.
 - Missing folders above `--pages` are created, and stay if the write then fails. If the disk fails just
   after the pages appear, they're taken back, and the message says so if even that fails.

@@ -66,8 +66,9 @@ does, since the command would tell whoever reads it which piece goes in last.
 Each page tells a browser its paper size and asks for no margins, so that it prints at actual size on one
 sheet. To be sure, measure the 100 mm line on a bench page. Put a cube on each colored square. A dot
 means that the cube is glued to one beneath it, and the row and column numbers line up the layers, and the
-parts of a layer that's too big for a page. The first bench page, and a second line on standard error, say
-what you'll need:
+parts of a layer that's too big for a page. A cube above the base is loose if no chain of glued faces, in its
+own layer and those beneath, joins it to the base layer. A template that has some counts them, as in
+"4 loose cubes: prop them up". The first bench page, and a second line on standard error, say what you'll need:
 
     27 cubes of 20 mm, 23 glue joints, finished 60 x 60 x 60 mm
 
@@ -102,6 +103,8 @@ is it proved that the program always finishes, or can't crash.
 - Each cube of a piece is on exactly one of its templates, in its own row and column, and no other cube is.
   No template is empty, and a cube gets a dot just if its piece has a cube directly beneath. That a template
   shows just one layer is only tested.
+- A template's cube is taken to be loose just if nothing in its layer or those beneath joins it to the base.
+  That the page gives their number is only tested.
 - Each template, and each row of cards, gets a space of its own within the room on a page. It's only tested
   that this room leaves the margins clear, that each drawing keeps to its space, and that the cards in one
   row don't overlap.
@@ -124,7 +127,7 @@ is it proved that the program always finishes, or can't crash.
   the others. The width of text is an estimate, since fonts differ.
 - The pages. test/read_the_pages.py checks that their cards are the sheet's, and measures the margins, the
   text and the overlaps. It glues up each piece from the templates' squares and numbers, and checks their
-  true size, the dots, the joints and the summary.
+  true size, the dots, the joints, the loose cubes and the summary.
 - That a page prints at actual size on one sheet. test/print_the_pages.py measures what Chromium prints by
   default, and no other browser is tried.
 - That the puzzle and bench pages stay the same when the same pieces go in other places, in another order,

@@ -68,6 +68,9 @@ fn details(part: Part, all: [Template], index: Int) -> Text {
     phrases.push("{templates.joint_count(part.pose)} glue joints in this piece")
   }
 
+  loose = all[index].loose_cubes(part.pose).size
+  if loose == 1 { phrases.push("1 loose cube: prop it up") }
+  if loose > 1 { phrases.push("{loose} loose cubes: prop them up") }
   phrases.join(", ")
 }
 

@@ -204,6 +204,64 @@ pub fn is_joined(cubes: [Cube]) -> Bool {
   unreached.is_empty()
 }
 
+// Whether the cubes that are in `part` would drop, having none in the base layer and no face to
+// glue to the rest.
+pub spec fn drops(part: [Cube], cubes: [Cube]) -> Bool {
+  (every cube in cubes {
+    if part.has(cube) { cube.z != 0 }
+  })
+    and every a in cubes {
+      every b in cubes {
+        if share_a_face(a, b) { part.has(a) == part.has(b) }
+      }
+    }
+}
+
+// Returns the cubes that no chain of glued faces joins to the base layer.
+pub fn unheld(cubes: [Cube]) -> List<Cube> {
+  claim drops(result, cubes)
+  claim every part: List<Cube> {
+    if drops(part, cubes) {
+      every cube in cubes {
+        if part.has(cube) { result.has(cube) }
+      }
+    }
+  }
+
+  var unreached = Set.of(cubes.filter(cube => cube.z != 0))
+  var waiting = cubes.filter(cube => cube.z == 0)
+  while waiting.pop() is some(cube) {
+    invariant every other: Cube {
+      if unreached.has(other) { cubes.has(other) and other.z != 0 }
+    }
+
+    invariant every other in waiting { cubes.has(other) and not unreached.has(other) }
+    invariant every a in cubes {
+      every b in cubes {
+        if share_a_face(a, b) and unreached.has(b) { unreached.has(a) or waiting.has(a) }
+      }
+    }
+
+    invariant every part: List<Cube> {
+      if drops(part, cubes) {
+        every other in cubes {
+          if part.has(other) { unreached.has(other) }
+        }
+      }
+    }
+
+    reach_neighbors(cube, edit unreached, edit waiting)
+  }
+
+  prove every a in cubes {
+    every b in cubes {
+      if share_a_face(a, b) { share_a_face(b, a) and unreached.has(a) == unreached.has(b) }
+    }
+  }
+
+  cubes.filter(cube => unreached.has(cube))
+}
+
 // Moves the cube's neighbors from `unreached` to `waiting`.
 fn reach_neighbors(cube: Cube, edit unreached: Set<Cube>, edit waiting: List<Cube>) {
   claim every other: Cube {

@@ -96,6 +96,21 @@ pub fn has_dot(pose: [Cube], cube: Cube) -> Bool {
   pose.has(cube.moved(:down))
 }
 
+// Returns those of the template's cubes that nothing holds until a higher layer is on.
+pub fn Template.loose_cubes(self, pose: [Cube]) -> List<Cube> {
+  claim every cube in result { @cubes.has(cube) }
+  claim every cube in @cubes {
+    if pose.has(cube) and @frame.has(cube) {
+      result.has(cube) == any part: List<Cube> {
+        part.has(cube) and grid.drops(part, pose.filter(other => other.z <= @frame.corner.z))
+      }
+    }
+  }
+
+  unheld = grid.unheld(pose.filter(other => other.z <= @frame.corner.z))
+  @cubes.filter(cube => unheld.has(cube))
+}
+
 // Counts each face that two of the piece's cubes share.
 pub fn joint_count(pose: [Cube]) -> Int {
   pose.sum(

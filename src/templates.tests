@@ -28,6 +28,16 @@ test "only a cube that's on top of another has a dot" {
   expect pose.filter(cube => has_dot(pose, cube)) == shape("001 102")
 }
 
+test "a cube is loose until a layer joins it to the base, even if it sits on another" {
+  hook = shape("000 001 002 003 103 203 202 201 211")
+  expect of(hook, 9, 9).map(template => template.loose_cubes(hook).size) == [0, 2, 1, 0]
+}
+
+test "a cube that's glued at its side isn't loose, and nor is any of the base" {
+  arch = shape("000 200 001 201 002 102 202 302")
+  expect of(arch, each(1, 9), 9).all(template => template.loose_cubes(arch).is_empty())
+}
+
 type Coordinate = Int where 0 <= it <= 3
 
 test "the joints are the pairs of cubes that are one apart" (
