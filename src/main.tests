@@ -1,4 +1,5 @@
 // These tests run the real main on a simulated machine.
+import file_details
 import server/scenarios {
   CommandResult, check_all_or_nothing, check_concurrent, main_host, read_file, run_command,
   set_disk_fault, write_file,
@@ -472,5 +473,38 @@ test "only the template that has loose cubes says so" with scenarios {
     warned = svg.split_text("class='template'").filter(template => template.contains("loose"))
     expect warned.size == 1 and warned[0].contains(">Piece D, layer 2 (+1)<")
     expect warned[0].contains(">4 loose cubes: prop them up<")
+  })
+}
+
+const club_group = 100
+
+fn make_shared_folder(place: Path) {
+  main_host()
+    .run_function(
+      () => {
+        io.make_folders(place)
+        file_details.chown(place, none, club_group)
+        file_details.chmod(place, 0o2770)
+        io.sync(place)
+      } catch e {
+        panic("{e}")
+      }
+    )
+}
+
+// Returns a file's or a folder's mode and group.
+fn sharing_of(place: Path) -> (Int, Int)? {
+  main_host().run_function(() => {
+    found = file_details.metadata(place, follow: false) catch e { panic("{e}") }
+    found.map(details => (details.mode, details.group))
+  })
+}
+
+test "a shared folder stays shared" with scenarios {
+  with_tool(() => {
+    make_shared_folder("club")
+    expect run_command("-s 1 --pages club").exit_code == 0
+    expect sharing_of("club") == (0o2770, club_group)
+    expect sharing_of("club/puzzle-001.svg") == (0o644, club_group)
   })
 }
