@@ -26,6 +26,8 @@ None.
 18. Every step shows where its piece ends up.
 19. By default, every page prints at actual size on one sheet, on either paper.
 20. No drawing shrinks to nothing.
+21. An existing folder keeps its group and its whole mode, and the pages get the group that any file saved
+    there would. If that can't be done, the run exits with 3, says why, and leaves the folder as it was.
 
 ## Other rules
 - Only the solid's rotations are symmetries. If the pieces can also build the mirror image of the answer,
@@ -87,3 +89,5 @@ None.
 - The pages are written in a hidden folder beside `--pages`, which then takes its place in one step. So an
   empty folder that can't be replaced, such as the top of a disk or another user's, exits with 3. A killed
   run may leave the hidden folder, which the next run removes.
+- An existing folder also exits with 3 if I can't write in it, or if its name is over 238 bytes, since its
+  group and mode can't be kept then. A missing folder may have a longer name.

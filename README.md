@@ -60,6 +60,12 @@ has to be missing or empty, and gets all of the pages or none. An empty one is r
   to four decimals and then `mm` or `in`. They have a full-size template for each layer of each piece.
 - `answer-001.svg` and on have the steps and the finished puzzle.
 
+An existing folder keeps its group, its whole mode and any POSIX access list, and the pages get the group that
+any file saved there would. If that can't be done, as when you aren't in the folder's group, the run exits with
+3, says why and leaves the folder as it was. Another user's folder exits with 3 too. What isn't kept is the
+folder's inode, its times, its default access list (`setfacl -d`), which the pages don't get either, its other
+extended attributes, such as an SELinux label or an NFSv4 access list, and its `chattr` flags.
+
 Each set's first page gives the command that makes the puzzle again. With `--last`, only the answer's
 does, since the command would tell whoever reads it which piece goes in last.
 
@@ -133,3 +139,4 @@ is it proved that the program always finishes, or can't crash.
 - That the puzzle and bench pages stay the same when the same pieces go in other places, in another order,
   and that they don't mention `--last`.
 - That a folder gets all the pages or none, through a kill, a power cut, a failing disk or two runs at once.
+- That an existing folder keeps its group and mode, even through a power cut or a failing disk.

@@ -1,10 +1,12 @@
 // Saves a set of pages in a folder, which gets all of them or none.
 import cli
 import error
+import file_details
 import file_trees
 import io
 import system { TreeOptions }
 import ./booklet { Page }
+import ./existing_folder { Existing }
 
 pub type Problem = not_empty | not_a_folder | unwritable(Text)
 
@@ -23,14 +25,15 @@ fn tree_options() -> TreeOptions { TreeOptions { max_total_bytes: Size.largest()
 
 pub fn save(folder: cli.File, pages: [Page]) {
   existed = check_is_free(folder.path())
-  place = (if existed { own_name(folder) } else { folder.path() }) catch e {
+  existing = (if existed { some(Existing(folder)) } else { none }) catch e {
     fail Problem.unwritable("{e}")
   }
 
-  save_with_parents(folder, place, pages) catch e {
+  place = existing?.place else folder.path()
+  save_with_parents(folder, place, existing, pages) catch e {
     if e.code == "exists" { _ = check_is_free(folder.path()) }
     if not e.had_no_effect() {
-      take_back(place, pages, existed) catch _ {
+      take_back(place, existing, pages) catch _ {
         fail Problem.unwritable("{e.detail()}, and the pages may have been left there")
       }
     }
@@ -39,38 +42,40 @@ pub fn save(folder: cli.File, pages: [Page]) {
   }
 }
 
-fn save_with_parents(folder: cli.File, place: Path, pages: [Page]) {
-  save_whole(place, pages) catch error.Error { code: "missing", .. } {
+fn save_with_parents(folder: cli.File, place: Path, existing: Existing?, pages: [Page]) {
+  save_whole(place, existing, pages) catch error.Error { code: "missing", .. } {
     io.make_folders("{folder.setting().parent_folder()}") catch e { fail e.no_effect_error() }
-    save_whole(place, pages)
+    save_whole(place, existing, pages)
   }
 }
 
 // Fills a hidden folder, and then renames it. The rename refuses a folder that another run has
 // filled meanwhile.
-fn save_whole(place: Path, pages: [Page]) {
+fn save_whole(place: Path, existing: Existing?, pages: [Page]) {
   options = TreeOptions { ..tree_options(), allow_empty_target: true }
   file_trees.save_tree_with(place, options, tree => {
+    if existing is some(original) { original.pass_on_sharing() }
     for page in pages { tree.add_file(page.name, add => add(page.svg)) }
   })
 }
 
-// A link or a dot can't be renamed over, so this names the folder from its real parent. Check can't
-// tell that it's still the folder in the limits, and warns.
-fn own_name(folder: cli.File) -> Path {
-  real = io.real_path(folder.path())
-  (_, some(name)) = real.cut_last('/') else panic("a real path starts with a slash")
-  folder.setting().join_path("..").inside(name) else fail io.error(folder.path(), :invalid)
-}
-
 // The disk can fail just after the rename. Swapping in an empty folder removes the pages all at
 // once, and can't wait for a sync from that disk.
-fn take_back(place: Path, pages: [Page], existed: Bool) {
+fn take_back(place: Path, existing: Existing?, pages: [Page]) {
   if not holds_just(place, pages) { return }
 
+  // The swap refuses a folder that's open to a group other than a new folder's.
+  if existing is not none { file_details.chmod(place, 0o700) }
   options = TreeOptions { ..tree_options(), replace_target: true, durable: false }
-  file_trees.save_tree_with(place, options, tree => tree.add_folder(""))
-  if not existed { _ = io.remove_folder_if_empty(place, durable: false) }
+  file_trees.save_tree_with(place, options, tree => {
+    tree.add_folder("")
+    if existing is some(original) { original.pass_on_sharing() }
+  }) catch e {
+    if existing is some(original) { file_details.chmod(place, original.mode) }
+    fail e
+  }
+
+  if existing is none { _ = io.remove_folder_if_empty(place, durable: false) }
 }
 
 fn holds_just(place: Path, pages: [Page]) -> Bool {

@@ -66,6 +66,19 @@ test "a folder whose group or mode this user can't give is left as it was" {
   expect io.list_names("top") == ["club"] and io.list_names("top/club").is_empty()
 }
 
+test "a read-only folder is refused, and left as it was" {
+  make_folder("top/club", 0o2550, club_group)
+  expect save_in_club() is some(:unwritable(why)) and why.contains("denied")
+  expect sharing_of("top/club") == (0o2550, club_group)
+  expect io.list_names("top") == ["club"] and io.list_names("top/club").is_empty()
+}
+
+test "a disk that ignores modes still gets the pages" {
+  Fs.fixed_mode = 0o755
+  io.make_folders("top/club")
+  expect save_in_club() is none
+}
+
 test "a shared folder stays shared and empty, whenever the disk starts to fail" {
   make_folder("top/club", 0o2770, club_group)
   Fs.syncs_before_failure = each(0..12)

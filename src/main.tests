@@ -500,6 +500,14 @@ fn sharing_of(place: Path) -> (Int, Int)? {
   })
 }
 
+test "two runs at once never mix their pages in a shared folder" with scenarios {
+  set_time_limit(120s)
+  with_tool(() => {
+    make_shared_folder("club")
+    check_concurrent("2x2x2 -s 1 --pages club", "2x2x2 -s 2 --pages club", busy: ["busy"])
+  })
+}
+
 test "a shared folder stays shared" with scenarios {
   with_tool(() => {
     make_shared_folder("club")

@@ -50,6 +50,19 @@ for real, name, start in [
 ]:
     check(make_folder(Path(real), 0o2770, GROUPS[-1]), name, start)
 
+# A killed run left its hidden folder, and someone has since opened that up to others.
+os.umask(0o022)
+os.makedirs(".partial-tree-of-again/.partial-tree-1")
+Path(".partial-tree-of-again/.partial-tree-lock").touch()
+check(make_folder(Path("again"), 0o2770, GROUPS[-1]), "again")
+
+# With a longer name it can't be done, so the folder stays as it was.
+refused = make_folder(Path("w" * 239), 0o2770, GROUPS[-1])
+before = sharing_of(refused), refused.stat().st_ino
+run = subprocess.run([os.environ["PROGRAM"], "--pages", refused], capture_output=True, text=True)
+assert run.returncode == 3 and "can't keep its group and mode: its name is too long" in run.stderr
+assert (sharing_of(refused), refused.stat().st_ino) == before and not os.listdir(refused)
+
 # This access list lets in one other user, and keeps out the group, though the mode reads as 770.
 listed = make_folder(Path("listed"), 0o700, GROUPS[-1])
 entries = [(1, 7, -1), (2, 7, 1234), (4, 0, -1), (16, 7, -1), (32, 0, -1)]
