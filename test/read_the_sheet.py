@@ -41,7 +41,8 @@ ROTATIONS = list(rotations())
 
 
 def shifted(cubes, by, times=1):
-    return frozenset(tuple(c + b * times for c, b in zip(cube, by)) for cube in cubes)
+    right, back, up = by[0] * times, by[1] * times, by[2] * times
+    return frozenset([(x + right, y + back, z + up) for x, y, z in cubes])
 
 
 def low_corner(cubes):
@@ -513,8 +514,9 @@ def count_ways(target, shapes):
     starting_at = {cube: [] for cube in target}
     for index, shape in enumerate(shapes):
         for pose in orientations(shape):
+            at_origin = shifted(pose, min(pose), -1)
             for cube in target:
-                place = shifted(shifted(pose, min(pose), -1), cube)
+                place = shifted(at_origin, cube)
                 if place <= target:
                     starting_at[cube].append((index, place))
 
