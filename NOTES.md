@@ -78,7 +78,8 @@ None.
   all of that piece's rows and columns if they fit on a page, and otherwise just those that it needs.
 - A layer that's too big for a page is split between cubes, into parts that go from the front left. A part
   with no cube is left out.
-- A template counts layers from 1, and also gives the card's name for it, as in "layer 2 (+1)".
+- A template counts layers from 1, and also gives the height above the base, as in "layer 1 (base)" and
+  "layer 2 (+1)". A card uses the same "base" and "+1", except that a flat piece's only layer is "plan" there.
 - `--cube` may start with its point, as in `.75in`, and has no sign or space. A fifth decimal is refused
   even if it's 0.
 - A piece's first template gives its number of glue joints, which are the faces that its cubes share.
