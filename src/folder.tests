@@ -1,9 +1,9 @@
 import file_details
 import system { FakeDisk, FakeEnv }
 import unix { FakeProcess }
+import ./sharing { club_group, make_folder, sharing_of }
 
 const root_group = 0
-const club_group = 100
 const outsider = 1000  // a user who isn't in the club, and their own group
 
 with Fs, Disk, FileInfo, FileControl = FakeDisk.new()
@@ -22,17 +22,6 @@ fn save_in_club() -> Problem? {
   }
 
   none
-}
-
-fn make_folder(place: Path, mode: Int, group: Int) {
-  io.make_folders(place)
-  file_details.chown(place, none, group)
-  file_details.chmod(place, mode)
-  io.sync(place)
-}
-
-fn sharing_of(place: Path) -> (Int, Int)? {
-  file_details.metadata(place, follow: false).map(found => (found.mode, found.group))
 }
 
 test "a folder keeps any mode and group, and its pages get the group of a file that's saved there" (

@@ -1,17 +1,6 @@
-// These tests run the real main on a simulated machine.
-import file_details
-import server/scenarios {
-  CommandResult, check_all_or_nothing, check_concurrent, main_host, read_file, run_command,
-  set_disk_fault, write_file,
-}
-
-fn with_tool(scene: fn()) {
-  scenarios.run(main, autostart: false, files: [("old.svg", "old")], scene)
-}
-
-fn failure(exit_code: u8, message: Str) -> CommandResult {
-  CommandResult { exit_code, stderr: "cubecut: {message}\n" }
-}
+// These tests run the real main on a simulated machine, as do those in scenes/.
+import server/scenarios { CommandResult, check_all_or_nothing, read_file, run_command, write_file }
+import ./scenes/tool { failure, names_in, with_tool }
 
 test "it prints a sheet, or saves the same one" with scenarios {
   with_tool(() => {
@@ -209,134 +198,6 @@ test "a top-heavy solid is refused, after any other fault, unless tipping is all
   })
 }
 
-// Returns the names in a folder, or none if it's missing.
-fn names_in(folder: Str) -> Text? {
-  main_host().edit_disk(disk => {
-    if not disk.is_folder(folder) { return none }
-    names = disk.files.keys().filter_map(path => path.strip_prefix("{folder}/").map(n => Text(n)))
-    names.sorted().join(" ")
-  })
-}
-
-fn make_folder(name: Str) {
-  main_host().edit_disk(disk => { disk.folders[name] = true })
-}
-
-const two_sets = "answer-001.svg puzzle-001.svg"
-
-test "--pages fills a missing or empty folder, and reports the same command" with scenarios {
-  name = each("out", "empty", "a/b/c")
-  with_tool(() => {
-    make_folder("empty")
-    sheet = run_command("chair -s 2")
-    expect sheet.stderr.starts_with("cubecut chair --pieces 5 --seed 2: cut 3 fits in just one way")
-    expect run_command("chair -s 2 --pages {name} --paper a4")
-      == CommandResult { stderr: sheet.stderr }
-    expect names_in(name) == two_sets
-  })
-}
-
-test "--cube adds bench pages, and their summary is a second line" with scenarios {
-  (puzzle, options, summary) = each(
-    ("-s 1", "--cube 20mm", "27 cubes of 20 mm, 23 glue joints, finished 60 x 60 x 60 mm"),
-    (
-      "chair -s 0",
-      "--cube 0.75in --paper letter",
-      "28 cubes of 0.75 in, 25 glue joints, finished 2.25 x 2.25 x 3.75 in",
-    ),
-    (
-      "4x3x2 -s 1",
-      "--cube 100mm",
-      "24 cubes of 100 mm, 24 glue joints, finished 400 x 300 x 200 mm",
-    ),
-    (
-      "--plan hollow.txt -s 1",
-      "--cube 19.050mm",
-      "26 cubes of 19.05 mm, 22 glue joints, finished 57.15 x 57.15 x 57.15 mm",
-    ),
-  )
-  with_tool(() => {
-    write_file("hollow.txt", "###\n###\n###\n\n###\n#.#\n###\n\n###\n###\n###\n")
-    expect run_command("{puzzle} --pages out {options}")
-      == CommandResult { stderr: "{run_command(puzzle).stderr}{summary}\n" }
-    expect read_file("out/bench-001.svg") is some(svg) and svg.contains(">{summary}<")
-  })
-}
-
-test "the paper is A4 unless it's letter" with scenarios {
-  (option, width) = each(("", "210"), ("--paper a4", "210"), ("--paper letter", "215.9"))
-  with_tool(() => {
-    expect run_command("2x2x2 -s 1 --pages out {option}").exit_code == 0
-    expect read_file("out/puzzle-001.svg") is some(svg) and svg.contains(" width='{width}mm'")
-  })
-}
-
-test "a bad use of the options for pages exits with 2, and names the option" with scenarios {
-  (arguments, option) = each(
-    ("--pages out -o puzzle.svg", "--pages"),
-    ("--pages=", "--pages"),
-    ("--pages old.svg", "--pages"),
-    ("--pages out --paper a3", "--paper"),
-    ("--paper a4", "--paper"),
-    ("--pages out --cube 4in", "--cube"),
-    ("--pages out --cube 20", "--cube"),
-    ("--pages out --cube -20mm", "--cube"),
-    ("--cube 20mm", "--cube"),
-  )
-  with_tool(() => {
-    refused = run_command("-s 1 {arguments}")
-    expect refused.exit_code == 2 and refused.stdout == "" and refused.stderr.contains(option)
-    expect names_in("out") is none and read_file("old.svg") == "old"
-  })
-}
-
-test "a folder that holds anything is refused before cutting" with scenarios {
-  with_tool(() => {
-    expect run_command("-s 1 --pages out").exit_code == 0
-    first = read_file("out/puzzle-001.svg")
-    write_file("hidden/.keep", "")
-    make_folder("nested/empty")
-    for name in ["out", "hidden", "nested"] {
-      expect run_command("-s 2 --pages {name} {each("", "--time-limit 0s")}")
-        == failure(2, "--pages: {name} isn't empty")
-    }
-
-    expect names_in("out") == two_sets and read_file("out/puzzle-001.svg") == first
-  })
-}
-
-test "a run that finds no puzzle makes no folder" with scenarios {
-  with_tool(() => {
-    expect run_command("9x1x1 --max-cuts 3 --pages a/b").exit_code == 1
-    expect names_in("a") is none
-  })
-}
-
-test "a failure to write the pages exits with 3, and leaves the folder as it was" with scenarios {
-  name = each("out", "empty")
-  good_syncs = each(0..8)
-  with_tool(() => {
-    make_folder("empty")
-    before = names_in(name)
-    set_disk_fault(:error_after(good_syncs), optional: true)
-    run = run_command("2x2x2 -s 1 --pages {name}")
-    expect (run.exit_code == 3 and names_in(name) == before)
-      or (run.exit_code == 0 and names_in(name) == two_sets and good_syncs >= 3)
-  })
-}
-
-test "a kill, a power loss or a failing disk leaves all of the pages or none" with scenarios {
-  set_time_limit(120s)
-  with_tool(() => check_all_or_nothing("2x2x2 -s 1 --pages out"))
-}
-
-test "two runs at once never mix their pages" with scenarios {
-  set_time_limit(120s)
-  with_tool(() => check_concurrent("2x2x2 -s 1 --pages out", "2x2x2 -s 2 --pages out", busy: [
-    "busy",
-  ]))
-}
-
 test "--last follows the number of pieces in the reported command, which repeats" with scenarios {
   (arguments, recipe) = each(
     ("-s 1 --last 4", "3x3x3 --pieces 5 --last 4 --seed 1"),
@@ -402,18 +263,6 @@ test "giving up with --last suggests another" with scenarios {
   })
 }
 
-test "only the answer pages say how big the last piece is" with scenarios {
-  with_tool(() => {
-    expect run_command("-s 1 --last 4 --pages out --cube 5mm").exit_code == 0
-    expect names_in("out") == "answer-001.svg bench-001.svg puzzle-001.svg"
-    expect read_file("out/answer-001.svg") is some(answer)
-      and answer.contains(">cubecut 3x3x3 --pieces 5 --last 4 --seed 1<")
-    for set in ["puzzle", "bench"] {
-      expect read_file("out/{set}-001.svg") is some(svg) and not svg.contains("last")
-    }
-  })
-}
-
 // Returns the labels on the steps' pictures, each after its step's number.
 fn step_labels(svg: Str) -> List<Text> {
   (steps, _) = svg.cut_text("class='finished'")
@@ -465,6 +314,72 @@ test "plans that would be too small in one row are printed in several" with scen
   })
 }
 
+test "--cube adds bench pages, and their summary is a second line" with scenarios {
+  (puzzle, options, summary) = each(
+    ("-s 1", "--cube 20mm", "27 cubes of 20 mm, 23 glue joints, finished 60 x 60 x 60 mm"),
+    (
+      "chair -s 0",
+      "--cube 0.75in --paper letter",
+      "28 cubes of 0.75 in, 25 glue joints, finished 2.25 x 2.25 x 3.75 in",
+    ),
+    (
+      "4x3x2 -s 1",
+      "--cube 100mm",
+      "24 cubes of 100 mm, 24 glue joints, finished 400 x 300 x 200 mm",
+    ),
+    (
+      "--plan hollow.txt -s 1",
+      "--cube 19.050mm",
+      "26 cubes of 19.05 mm, 22 glue joints, finished 57.15 x 57.15 x 57.15 mm",
+    ),
+  )
+  with_tool(() => {
+    write_file("hollow.txt", "###\n###\n###\n\n###\n#.#\n###\n\n###\n###\n###\n")
+    expect run_command("{puzzle} --pages out {options}")
+      == CommandResult { stderr: "{run_command(puzzle).stderr}{summary}\n" }
+    expect read_file("out/bench-001.svg") is some(svg) and svg.contains(">{summary}<")
+  })
+}
+
+test "the paper is A4 unless it's letter" with scenarios {
+  (option, width) = each(("", "210"), ("--paper a4", "210"), ("--paper letter", "215.9"))
+  with_tool(() => {
+    expect run_command("2x2x2 -s 1 --pages out {option}").exit_code == 0
+    expect read_file("out/puzzle-001.svg") is some(svg) and svg.contains(" width='{width}mm'")
+  })
+}
+
+test "a bad use of the options for pages exits with 2, and names the option" with scenarios {
+  (arguments, option) = each(
+    ("--pages out -o puzzle.svg", "--pages"),
+    ("--pages=", "--pages"),
+    ("--pages old.svg", "--pages"),
+    ("--pages out --paper a3", "--paper"),
+    ("--paper a4", "--paper"),
+    ("--pages out --cube 4in", "--cube"),
+    ("--pages out --cube 20", "--cube"),
+    ("--pages out --cube -20mm", "--cube"),
+    ("--cube 20mm", "--cube"),
+  )
+  with_tool(() => {
+    refused = run_command("-s 1 {arguments}")
+    expect refused.exit_code == 2 and refused.stdout == "" and refused.stderr.contains(option)
+    expect names_in("out") is none and read_file("old.svg") == "old"
+  })
+}
+
+test "only the answer pages say how big the last piece is" with scenarios {
+  with_tool(() => {
+    expect run_command("-s 1 --last 4 --pages out --cube 5mm").exit_code == 0
+    expect names_in("out") == "answer-001.svg bench-001.svg puzzle-001.svg"
+    expect read_file("out/answer-001.svg") is some(answer)
+      and answer.contains(">cubecut 3x3x3 --pieces 5 --last 4 --seed 1<")
+    for set in ["puzzle", "bench"] {
+      expect read_file("out/{set}-001.svg") is some(svg) and not svg.contains("last")
+    }
+  })
+}
+
 test "only the template that has loose cubes says so" with scenarios {
   with_tool(() => {
     expect run_command("4x4x4 -p 4 -s 9 --pages out --cube 10mm").exit_code == 0
@@ -473,46 +388,5 @@ test "only the template that has loose cubes says so" with scenarios {
     warned = svg.split_text("class='template'").filter(template => template.contains("loose"))
     expect warned.size == 1 and warned[0].contains(">Piece D, layer 2 (+1)<")
     expect warned[0].contains(">4 loose cubes: prop them up<")
-  })
-}
-
-const club_group = 100
-
-fn make_shared_folder(place: Path) {
-  main_host()
-    .run_function(
-      () => {
-        io.make_folders(place)
-        file_details.chown(place, none, club_group)
-        file_details.chmod(place, 0o2770)
-        io.sync(place)
-      } catch e {
-        panic("{e}")
-      }
-    )
-}
-
-// Returns a file's or a folder's mode and group.
-fn sharing_of(place: Path) -> (Int, Int)? {
-  main_host().run_function(() => {
-    found = file_details.metadata(place, follow: false) catch e { panic("{e}") }
-    found.map(details => (details.mode, details.group))
-  })
-}
-
-test "two runs at once never mix their pages in a shared folder" with scenarios {
-  set_time_limit(120s)
-  with_tool(() => {
-    make_shared_folder("club")
-    check_concurrent("2x2x2 -s 1 --pages club", "2x2x2 -s 2 --pages club", busy: ["busy"])
-  })
-}
-
-test "a shared folder stays shared" with scenarios {
-  with_tool(() => {
-    make_shared_folder("club")
-    expect run_command("-s 1 --pages club").exit_code == 0
-    expect sharing_of("club") == (0o2770, club_group)
-    expect sharing_of("club/puzzle-001.svg") == (0o644, club_group)
   })
 }
