@@ -35,7 +35,8 @@ test "it prints a sheet, or saves the same one" with scenarios {
 
 test "a file that can't be saved exits with 3" with scenarios {
   with_tool(() => {
-    expect run_command("-o no/such.svg") == failure(3, "\"no/such.svg\": no such file or folder")
+    expect run_command("{each("", "-s 1")} -o no/such.svg")
+      == failure(3, "\"no/such.svg\": no such file or folder")
   })
 }
 

@@ -44,6 +44,14 @@ test "a folder that holds anything is refused before cutting" with scenarios {
   })
 }
 
+test "a file is refused, and left as it was" with scenarios {
+  with_tool(() => {
+    write_file("notes.txt", "keep me\n")
+    expect run_command("-s 1 --pages notes.txt") == failure(2, "--pages: notes.txt isn't a folder")
+    expect read_file("notes.txt") == "keep me\n"
+  })
+}
+
 test "a run that finds no puzzle makes no folder" with scenarios {
   with_tool(() => {
     expect run_command("9x1x1 --max-cuts 3 --pages a/b").exit_code == 1

@@ -13,6 +13,18 @@ test "a request that makes no sense exits with 2" with scenarios {
   })
 }
 
+test "a plan that's refused is left as it was" with scenarios {
+  (name, plan, options, why) = each(
+    ("cube.txt", "##\n##\n\n##\n##\n", "-o ./cube.txt", "--out would overwrite the plan"),
+    ("uneven.txt", "##\n##\n\n##\n", "", "each layer of a plan needs the same number of rows"),
+  )
+  with_tool(() => {
+    write_file(name, plan)
+    expect run_command("--plan {name} -s 1 {options}") == failure(2, why)
+    expect read_file(name) == plan
+  })
+}
+
 test "a plan can have a million bytes, and no more" with scenarios {
   with_tool(() => {
     write_file("full", "##\n##\n\n##\n##".pad_end(1_000_000))
