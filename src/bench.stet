@@ -6,7 +6,7 @@ import ./grid { Cube }
 import ./layout { Area, Block, Mm, number }
 import ./parts { Part, ink }
 import ./puzzle { Puzzle }
-import ./sheet { Section }
+import ./sections { Section }
 import ./templates { Frame, Template }
 
 // What surrounds a template's squares: labels above, row numbers to the left and column numbers
@@ -29,7 +29,7 @@ pub fn summary(design: Puzzle, size: CubeSize) -> Text {
 // These mustn't spoil the puzzle, so this isn't handed the steps.
 pub fn pages(pieces: [Part], size: CubeSize, totals: Str, job: Job) -> List<Page> {
   var set = Booklet(:bench, job, legend())
-  set.add_section(Section { svg: sheet.heading("The templates", totals), height: 54 })
+  set.add_section(Section { svg: sections.heading("The templates", totals), height: 54 })
   set.add_command()
 
   edge = size.mm()

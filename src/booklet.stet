@@ -1,8 +1,9 @@
 // One set of printed pages, each an SVG file whose unit is a millimeter.
 import markup
+import ./command_text
 import ./layout { Area, Block, Layout, Mm, number }
 import ./picture
-import ./sheet { Section }
+import ./sections { Section }
 
 pub table Paper | width: Mm | height: Mm {
   a4            | 210       | 297
@@ -88,15 +89,11 @@ pub fn Booklet.rows_that_fit(self, rows_within: fn(Int) -> Int) -> Int {
 pub fn Booklet.add_command(edit self) {
   if @job.is_command_a_spoiler and @kind != :answer { return }
 
-  lines = sheet.recipe_lines(@job.command)
+  lines = command_text.wrap(@job.command)
   var done = 0
   while done < lines.size {
-    shown = lines[done..].first_items(@rows_that_fit(height => height / sheet.recipe_line_height))
-    @add_section(Section {
-      svg: sheet.recipe_text(shown, 13),
-      height: shown.size * sheet.recipe_line_height,
-    })
-
+    shown = lines[done..].first_items(@rows_that_fit(command_text.lines_within))
+    @add_section(command_text.section(shown))
     done += shown.size
   }
 }
@@ -121,7 +118,7 @@ fn Booklet.draw_page(self, index: Int) -> Text {
   document: Html = """
     <svg xmlns='http://www.w3.org/2000/svg' width='{width}mm' height='{height}mm' viewBox='0 0 {width} {height}'>
     <title>{footer}</title>
-    {sheet.style}
+    {sections.style}
     {style}
     {print_style(@job.paper)}
     {picture.definitions()}<g transform='translate({number(margin)} {number(margin)})'>

@@ -7,7 +7,9 @@ import ./layers
 import ./parts { Part }
 import ./picture
 import ./puzzle { Puzzle }
+import ./sections
 import ./sheet
+import ./title
 
 // There are bench pages only if the cubes have a size.
 pub fn draw(design: Puzzle, job: Job, cube: CubeSize? = none) -> List<Page> {
@@ -23,7 +25,7 @@ pub fn draw(design: Puzzle, job: Job, cube: CubeSize? = none) -> List<Page> {
 // These are given away, so this isn't handed the steps.
 fn puzzle_pages(target: [Cube], pieces: [Part], job: Job) -> List<Page> {
   var set = Booklet(:puzzle, job)
-  set.add_section(sheet.title(target, pieces.size))
+  set.add_section(title.section(target, pieces.size))
   set.add_command()
   if not grid.is_block(target) { add_solid(edit set, target) }
   for row in sheet.part_cards(pieces).rows() { set.add_section(row) }
@@ -32,8 +34,8 @@ fn puzzle_pages(target: [Cube], pieces: [Part], job: Job) -> List<Page> {
 
 // Gives each page one card, with as many rows of layers as fit.
 fn add_solid(edit set: Booklet, target: [Cube]) {
-  surround = sheet.heading_height + sheet.solid_padding
-  base = layers.draw_some(target, sheet.wood, 1, from: 0, to: 1)
+  surround = sections.heading_height + sheet.solid_padding
+  base = layers.draw_some(target, picture.wood, 1, from: 0, to: 1)
   percent = picture.percent_to_fit([base], sheet.solid_room, set.page_height() - surround)
   per_row = layers.per_row_within(target, sheet.solid_room * 100 / percent)
   layer_count = grid.extent(target).z
@@ -42,7 +44,7 @@ fn add_solid(edit set: Booklet, target: [Cube]) {
     rows =
       set.rows_that_fit(height => layers.rows_within(target, (height - surround) * 100 / percent))
     to = min(from + rows * per_row, layer_count)
-    plan = layers.draw_some(target, sheet.wood, per_row, from, to)
+    plan = layers.draw_some(target, picture.wood, per_row, from, to)
     for row in sheet.solid_card(plan, percent).rows() { set.add_section(row) }
     from = to
   }

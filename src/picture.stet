@@ -90,6 +90,9 @@ pub fn definitions() -> Html {
 pub data Paint { fill: Text, edge: Text }
 pub data PaintedCube { cube: Cube, paint: Paint }
 
+// The uncut solid has this color.
+pub const wood = Paint { fill: "#dfb782", edge: "#6b4e2c" }
+
 pub fn painted(shape: [Cube], paint: Paint) -> List<PaintedCube> {
   shape.map(cube => PaintedCube { cube, paint })
 }

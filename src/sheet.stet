@@ -1,20 +1,18 @@
 // Lays out the whole puzzle as one SVG document. The printed pages use the same sections and cards.
 import markup
-import unicode
 import ./answer
 import ./grid { Cube }
 import ./layers
 import ./parts { Label, Part }
-import ./picture { Paint, Picture }
+import ./picture { Picture, wood }
 import ./puzzle { Puzzle }
+import ./sections { Deck, Section, card_width }
+import ./title
 import ./turns { Turn }
 import ./view
 
-const page_width = 1040
 const margin = 40
-const gutter = 12
-const header_height = 190
-pub const heading_height = 64
+const page_width = sections.full_width + 2 * margin
 const part_columns = 3
 const part_card_height = 310
 const plan_width = card_width(part_columns) - 28
@@ -22,41 +20,17 @@ const plan_height = 88
 pub const solid_room = card_width(1) - 28
 pub const solid_padding = 40
 const step_columns = 2
-const recipe_columns = 88  // This many characters fit to the left of the solid.
-pub const recipe_line_height = 18
-pub const wood = Paint { fill: "#dfb782", edge: "#6b4e2c" }
 
-pub const style: Html = """
-  <style>
-  text \{ font-family: Helvetica, Arial, sans-serif; font-size: 15px; fill: #2e2620 }
-  .title \{ font-family: Georgia, serif; font-size: 38px }
-  .heading \{ font-family: Georgia, serif; font-size: 24px }
-  .note \{ fill: #6f6458 }
-  .recipe \{ font-family: monospace; font-size: 13px; fill: #6f6458 }
-  .hint \{ font-size: 11px; fill: #6f6458; text-anchor: middle }
-  .badge \{ font-weight: bold; text-anchor: middle }
-  .card \{ fill: #fff; stroke: #e2dacd }
-  </style>
-  """
-
-// A strip across the page.
-pub data Section { svg: Html, height: Int }
-
-// Cards of one size, and the words that go above them.
-pub data Deck { heading: Text, note: Text, cards: List<Html>, columns: Int, card_height: Int }
-
-// `recipe` says how to get this puzzle again.
-pub fn draw(design: Puzzle, recipe: Str) -> Text {
+// `command` makes this puzzle again.
+pub fn draw(design: Puzzle, command: Str) -> Text {
   pieces = parts.of(design)
-  var sections: List<Section> = [header(design, recipe)]
-  if not grid.is_block(design.target.cubes) {
-    sections.push(whole_solid(design.target.cubes).grid())
-  }
+  var strips: List<Section> = [title.section(design.target.cubes, pieces.size, command)]
+  if not grid.is_block(design.target.cubes) { strips.push(whole_solid(design.target.cubes).grid()) }
 
-  sections += [part_cards(pieces).grid(), step_cards(design, pieces).grid()]
+  strips += [part_cards(pieces).grid(), step_cards(design, pieces).grid()]
 
   var body = List<Html>(), height = 0
-  for section in sections {
+  for section in strips {
     body.push("<g transform='translate({margin} {height})'>\n{section.svg}</g>\n")
     height += section.height
   }
@@ -65,103 +39,12 @@ pub fn draw(design: Puzzle, recipe: Str) -> Text {
   document: Html = """
     <svg xmlns='http://www.w3.org/2000/svg' width='{page_width}' height='{height}' viewBox='0 0 {page_width} {height}'>
     <title>A block puzzle in {pieces.size} pieces</title>
-    {style}
+    {sections.style}
     {picture.definitions()}<rect width='100%' height='100%' fill='#faf6ef'/>
     {body}</svg>
 
     """
   document.xml()
-}
-
-// Breaks the command as a terminal would. It drops no space, since one may be part of a name.
-pub fn recipe_lines(recipe: Str) -> List<Text> {
-  var lines = List<Text>(), line = ""
-  for grapheme in unicode.graphemes(recipe) {
-    if unicode.display_width(line) + unicode.display_width(grapheme) > recipe_columns {
-      lines.push(replace(edit line, ""))
-    }
-
-    line += grapheme
-  }
-
-  lines + [line]
-}
-
-pub fn recipe_text(lines: [Text], first_y: Int) -> Html {
-  var spans = List<Html>()
-  for index, line in lines {
-    spans.push("<tspan x='0' y='{first_y + index * recipe_line_height}'>{line}</tspan>")
-  }
-
-  "<text class='recipe' xml:space='preserve'>{spans}</text>"
-}
-
-fn header(design: Puzzle, recipe: Str) -> Section {
-  lines = recipe_lines(recipe)
-  Section { svg, height } = title(design.target.cubes, design.steps.size, recipe_text(lines, 162))
-  Section { svg, height: height + (lines.size - 1) * recipe_line_height }
-}
-
-pub fn title(target: [Cube], piece_count: Int, recipe: Html = "") -> Section {
-  solid = picture.cubes(picture.painted(target, wood))
-  svg: Html = """
-    <text class='title' y='76'>A block puzzle in {piece_count} pieces</text>
-    <text y='110'>Glue {target.size} cubes into the pieces below, and build the solid on the right.</text>
-    <text y='132'>There's just one way to do it, apart from turning the whole solid.</text>
-    {recipe}
-    <g id='target'>{solid.centered(850, 108, picture.percent_to_fit([solid], 220, 156))}</g>
-    """
-  Section { svg, height: header_height }
-}
-
-fn card_width(columns: Int) -> Int { (page_width - 2 * margin + gutter) / columns - gutter }
-
-// Sets out the cards in rows, under their heading.
-fn Deck.grid(self) -> Section {
-  Section {
-    svg: @headed(@cards),
-    height: heading_height + @cards.size.ceil_div(@columns) * (@card_height + gutter) + 20,
-  }
-}
-
-// Gives each row a section, so that a page can end between any two. The first has the heading.
-pub fn Deck.rows(self) -> List<Section> {
-  var rows = List<Section>()
-  for cards in @cards.chunks(@columns) {
-    rows.push(
-      if rows.is_empty() {
-        Section { svg: @headed(cards), height: heading_height + @card_height }
-      } else {
-        Section { svg: "{@framed(cards, 0)}", height: @card_height }
-      }
-    )
-  }
-
-  rows
-}
-
-pub fn heading(name: Str, note: Str) -> Html {
-  "<text class='heading' y='26'>{name}</text>\n<text class='note' y='49'>{note}</text>\n"
-}
-
-fn Deck.headed(self, cards: [Html]) -> Html {
-  "{heading(@heading, @note)}{@framed(cards, heading_height)}"
-}
-
-fn Deck.framed(self, cards: [Html], top: Int) -> List<Html> {
-  width = card_width(@columns)
-  var placed = List<Html>()
-  for index, card in cards {
-    x = index % @columns * (width + gutter)
-    y = top + index / @columns * (@card_height + gutter)
-    placed.push("""
-      <g transform='translate({x} {y})'><rect class='card' width='{width}' height='{@card_height}' rx='10'/>
-      {card}</g>
-
-      """)
-  }
-
-  placed
 }
 
 // The header's one view would hide a hollow, or a notch at the back.
