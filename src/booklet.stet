@@ -3,7 +3,7 @@ import markup
 import ./command_text
 import ./layout { Area, Block, Layout, Mm, number }
 import ./picture
-import ./sections { Section }
+import ./sections { Deck, Section }
 
 pub table Paper | width: Mm | height: Mm {
   a4            | 210       | 297
@@ -73,16 +73,20 @@ pub fn Booklet.add_section(edit self, section: Section) {
   })
 }
 
+pub fn Booklet.add_deck(edit self, deck: Deck) {
+  for row in deck.rows() { @add_section(row) }
+}
+
 fn in_sheet_units(length: Mm) -> Int { length.units.floor_div(sheet_unit.units) }
 
 // Returns the height of the tallest section that a page can have.
 pub fn Booklet.page_height(self) -> Int { in_sheet_units(@layout.room.height) }
 
-// `rows_within` says how many rows of something fit in a section of some height. Returns how many
-// fit on the rest of this page, or if none does, on a new one.
-pub fn Booklet.rows_that_fit(self, rows_within: fn(Int) -> Int) -> Int {
-  here = rows_within(in_sheet_units(@layout.height_left()))
-  if here >= 1 { here } else { rows_within(@page_height()) }
+// `count_within` says how many of something fit in a section of some height. Returns how many fit
+// on the rest of this page, or if none does, on a new one.
+pub fn Booklet.how_many_fit(self, count_within: fn(Int) -> Int) -> Int {
+  here = count_within(in_sheet_units(@layout.height_left()))
+  if here >= 1 { here } else { count_within(@page_height()) }
 }
 
 // A plan's name can make the command longer than a page.
@@ -92,7 +96,7 @@ pub fn Booklet.add_command(edit self) {
   lines = command_text.wrap(@job.command)
   var done = 0
   while done < lines.size {
-    shown = lines[done..].first_items(@rows_that_fit(command_text.lines_within))
+    shown = lines[done..].first_items(@how_many_fit(command_text.lines_within))
     @add_section(command_text.section(shown))
     done += shown.size
   }

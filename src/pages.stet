@@ -3,12 +3,10 @@ import ./bench
 import ./booklet { Booklet, Job, Page }
 import ./cube_size { CubeSize }
 import ./grid { Cube }
-import ./layers
 import ./parts { Part }
-import ./picture
 import ./puzzle { Puzzle }
-import ./sections
 import ./sheet
+import ./solid_card
 import ./title
 
 // There are bench pages only if the cubes have a size.
@@ -27,25 +25,18 @@ fn puzzle_pages(target: [Cube], pieces: [Part], job: Job) -> List<Page> {
   var set = Booklet(:puzzle, job)
   set.add_section(title.section(target, pieces.size))
   set.add_command()
-  if not grid.is_block(target) { add_solid(edit set, target) }
-  for row in sheet.part_cards(pieces).rows() { set.add_section(row) }
+  if solid_card.is_needed(target) { add_solid(edit set, target) }
+  set.add_deck(sheet.part_cards(pieces))
   set.pages()
 }
 
-// Gives each page one card, with as many rows of layers as fit.
+// Gives each page one card, with as many layers as fit.
 fn add_solid(edit set: Booklet, target: [Cube]) {
-  surround = sections.heading_height + sheet.solid_padding
-  base = layers.draw_some(target, picture.wood, 1, from: 0, to: 1)
-  percent = picture.percent_to_fit([base], sheet.solid_room, set.page_height() - surround)
-  per_row = layers.per_row_within(target, sheet.solid_room * 100 / percent)
-  layer_count = grid.extent(target).z
+  layers = solid_card.ScaledLayers(target, max_height: set.page_height())
   var from = 0
-  while from < layer_count {
-    rows =
-      set.rows_that_fit(height => layers.rows_within(target, (height - surround) * 100 / percent))
-    to = min(from + rows * per_row, layer_count)
-    plan = layers.draw_some(target, picture.wood, per_row, from, to)
-    for row in sheet.solid_card(plan, percent).rows() { set.add_section(row) }
+  while from < layers.count() {
+    to = min(from + set.how_many_fit(height => layers.count_within(height)), layers.count())
+    set.add_deck(layers.deck(from, to))
     from = to
   }
 }
@@ -53,6 +44,6 @@ fn add_solid(edit set: Booklet, target: [Cube]) {
 fn answer_pages(design: Puzzle, pieces: [Part], job: Job) -> List<Page> {
   var set = Booklet(:answer, job)
   set.add_command()
-  for row in sheet.step_cards(design, pieces).rows() { set.add_section(row) }
+  set.add_deck(sheet.step_cards(design, pieces))
   set.pages()
 }

@@ -1,12 +1,12 @@
 // Lays out the whole puzzle as one SVG document. The printed pages use the same sections and cards.
 import markup
 import ./answer
-import ./grid { Cube }
-import ./layers
+import ./grid
 import ./parts { Label, Part }
-import ./picture { Picture, wood }
+import ./picture { Picture }
 import ./puzzle { Puzzle }
 import ./sections { Deck, Section, card_width }
+import ./solid_card
 import ./title
 import ./turns { Turn }
 import ./view
@@ -17,16 +17,14 @@ const part_columns = 3
 const part_card_height = 310
 const plan_width = card_width(part_columns) - 28
 const plan_height = 88
-pub const solid_room = card_width(1) - 28
-pub const solid_padding = 40
 const step_columns = 2
 
 // `command` makes this puzzle again.
 pub fn draw(design: Puzzle, command: Str) -> Text {
   pieces = parts.of(design)
-  var strips: List<Section> = [title.section(design.target.cubes, pieces.size, command)]
-  if not grid.is_block(design.target.cubes) { strips.push(whole_solid(design.target.cubes).grid()) }
-
+  target = design.target.cubes
+  var strips: List<Section> = [title.section(target, pieces.size, command)]
+  if solid_card.is_needed(target) { strips.push(solid_card.deck(target).grid()) }
   strips += [part_cards(pieces).grid(), step_cards(design, pieces).grid()]
 
   var body = List<Html>(), height = 0
@@ -45,21 +43,6 @@ pub fn draw(design: Puzzle, command: Str) -> Text {
 
     """
   document.xml()
-}
-
-// The header's one view would hide a hollow, or a notch at the back.
-fn whole_solid(target: [Cube]) -> Deck {
-  plan = layers.draw(target, wood, layers.per_row_within(target, solid_room))
-
-  // The card is as tall as it needs to be, so only a layer that's too wide for it has to shrink.
-  solid_card(plan, picture.percent_to_fit([plan], solid_room, plan.bounds.height()))
-}
-
-pub fn solid_card(plan: Picture, percent: Int) -> Deck {
-  height = plan.bounds.height() * percent / 100 + solid_padding
-  card: Html = "<g class='solid'>{plan.centered(card_width(1) / 2, height / 2, percent)}</g>"
-  note = "It's shown layer by layer from above, with its front toward you. A blank square is a gap."
-  Deck { heading: "The solid", note, cards: [card], columns: 1, card_height: height }
 }
 
 fn badge(label: Label, x: Int) -> Html {
