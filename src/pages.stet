@@ -3,6 +3,7 @@ import ./bench
 import ./booklet { Booklet, Job, Page }
 import ./cube_size { CubeSize }
 import ./grid { Cube }
+import ./part_cards
 import ./parts { Part }
 import ./puzzle { Puzzle }
 import ./sheet
@@ -26,7 +27,7 @@ fn puzzle_pages(target: [Cube], pieces: [Part], job: Job) -> List<Page> {
   set.add_section(title.section(target, pieces.size))
   set.add_command()
   if solid_card.is_needed(target) { add_solid(edit set, target) }
-  set.add_deck(sheet.part_cards(pieces))
+  set.add_deck(part_cards.deck(pieces))
   set.pages()
 }
 

@@ -1,4 +1,5 @@
 // The drawings that a woodworker glues the pieces from.
+import markup
 import ./grid { Cube }
 import ./layers
 import ./motions { are_congruent }
@@ -26,6 +27,14 @@ pub table Label | letter: Str | color: Str | pale: Str {
 pub const ink = "#2e2620"
 
 pub fn Label.paint(self) -> Paint { Paint { fill: @color, edge: ink } }
+
+// Draws the letter in a circle, along the top of a card.
+pub fn Label.badge(self, x: Int) -> Html {
+  """
+    <circle cx='{x}' cy='27' r='13' fill='{@pale}' stroke='{@color}' stroke-width='3'/>
+    <text class='badge' x='{x}' y='32'>{@letter}</text>
+    """
+}
 
 // A piece as it's drawn for gluing, and the index of the step that puts it in.
 pub data Part { label: Label, pose: List<Cube>, step: Int }
@@ -71,11 +80,4 @@ pub fn Part.back(self) -> Picture {
   picture.cubes(picture.painted(view.about_face.shape(@pose), @label.paint()))
 }
 
-pub fn Part.plan(self) -> Picture {
-  layers.draw(@pose, @label.paint(), per_row: grid.extent(@pose).z)
-}
-
-// Draws the layers in as many rows as let the plan be largest in this room.
-pub fn Part.plan_within(self, width: Int, height: Int) -> Picture {
-  layers.draw(@pose, @label.paint(), layers.best_per_row(grid.extent(@pose), width, height))
-}
+pub fn Part.plan(self, per_row: Int) -> Picture { layers.draw(@pose, @label.paint(), per_row) }

@@ -34,7 +34,7 @@ test "there's a label for each piece of the largest puzzle" {
 }
 
 test "a plan fills a square for each cube, with the front row at the bottom" {
-  plan = Part { label: :a, pose: screw(), step: 0 }.plan().svg.text()
+  plan = Part { label: :a, pose: screw(), step: 0 }.plan(per_row: 2).svg.text()
   (base, some(upper)) = plan.cut_text(">base<") else panic("the base is drawn first")
   filled = "width='15' height='15' fill='{Label.a.color}'"
   expect base.count(filled) == 3 and base.contains("x='0' y='15' {filled}")

@@ -54,6 +54,11 @@ pub fn heading(name: Str, note: Str) -> Html {
   "<text class='heading' y='26'>{name}</text>\n<text class='note' y='49'>{note}</text>\n"
 }
 
+// Draws a small caption, centered on x.
+pub fn hint(x: Int, y: Int, words: Str) -> Html {
+  "<text class='hint' x='{x}' y='{y}'>{words}</text>"
+}
+
 fn Deck.headed(self, cards: [Html]) -> Html {
   "{heading(@heading, @note)}{@framed(cards, heading_height)}"
 }

@@ -2,8 +2,9 @@
 import markup
 import ./answer
 import ./grid
-import ./parts { Label, Part }
-import ./picture { Picture }
+import ./part_cards
+import ./parts { Part }
+import ./picture
 import ./puzzle { Puzzle }
 import ./sections { Deck, Section, card_width }
 import ./solid_card
@@ -13,10 +14,6 @@ import ./view
 
 const margin = 40
 const page_width = sections.full_width + 2 * margin
-const part_columns = 3
-const part_card_height = 310
-const plan_width = card_width(part_columns) - 28
-const plan_height = 88
 const step_columns = 2
 
 // `command` makes this puzzle again.
@@ -25,7 +22,7 @@ pub fn draw(design: Puzzle, command: Str) -> Text {
   target = design.target.cubes
   var strips: List<Section> = [title.section(target, pieces.size, command)]
   if solid_card.is_needed(target) { strips.push(solid_card.deck(target).grid()) }
-  strips += [part_cards(pieces).grid(), step_cards(design, pieces).grid()]
+  strips += [part_cards.deck(pieces).grid(), step_cards(design, pieces).grid()]
 
   var body = List<Html>(), height = 0
   for section in strips {
@@ -43,46 +40,6 @@ pub fn draw(design: Puzzle, command: Str) -> Text {
 
     """
   document.xml()
-}
-
-fn badge(label: Label, x: Int) -> Html {
-  """
-    <circle cx='{x}' cy='27' r='13' fill='{label.pale}' stroke='{label.color}' stroke-width='3'/>
-    <text class='badge' x='{x}' y='32'>{label.letter}</text>
-    """
-}
-
-pub fn part_cards(pieces: [Part]) -> Deck {
-  width = card_width(part_columns)
-
-  // All of the pieces are drawn to one scale.
-  views = pieces.map(part => part.front()) + pieces.map(part => part.back())
-  view_percent = picture.percent_to_fit(views, width / 2 - 16, 130)
-  plan_percent = picture.percent_to_fit(pieces.map(part => part.plan()), plan_width, plan_height)
-
-  var cards = List<Html>()
-  for part in pieces {
-    (plan, percent) = scaled_plan(part, plan_percent)
-    cards.push("""
-      <g class='part'>{badge(part.label, 28)}<text x='50' y='32'>{part.pose.size} cubes</text>
-      {part.front().centered(width / 4 + 2, 115, view_percent)}
-      <text class='hint' x='{width / 4 + 2}' y='196'>from the front</text>
-      {part.back().centered(width * 3 / 4 - 2, 115, view_percent)}
-      <text class='hint' x='{width * 3 / 4 - 2}' y='196'>from behind</text>
-      {plan.centered(width / 2, 256, percent)}</g>
-      """)
-  }
-
-  note = "Each piece is shown from two sides, and then layer by layer from above, with its front toward you."
-  Deck { heading: "The pieces", note, cards, columns: part_columns, card_height: part_card_height }
-}
-
-// Plans give up their shared scale if it's under half size, and then each is as large as it can be.
-fn scaled_plan(part: Part, shared_percent: Int) -> (Picture, Int) {
-  if shared_percent >= 50 { return (part.plan(), shared_percent) }
-
-  plan = part.plan_within(plan_width, plan_height)
-  (plan, picture.percent_to_fit([plan], plan_width, plan_height))
 }
 
 pub fn step_cards(design: Puzzle, pieces: [Part]) -> Deck {
@@ -105,7 +62,7 @@ pub fn step_cards(design: Puzzle, pieces: [Part]) -> Deck {
     tallest = max(frame.moving.bounds.height() * moving_percent, seated.bounds.height() * percent)
     caption_y = max(card_height - 22, middle + tallest / 200 + 10)
     cards.push("""
-      <g class='step'><text class='heading' x='16' y='35'>{index + 1}</text>{badge(frame.label, 64)}
+      <g class='step'><text class='heading' x='16' y='35'>{index + 1}</text>{frame.label.badge(64)}
       <text x='86' y='32'>{frame.instruction}</text>
       {frame.moving.centered(152, middle, moving_percent)}
       <path d='M302 60V{card_height - 20}' stroke='#eee8dd'/>

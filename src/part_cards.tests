@@ -1,5 +1,4 @@
 import ./grid { Cube }
-import ./layers
 import ./solid
 
 // A piece's width, depth and height add up to at most two more than its number of cubes.
