@@ -9,34 +9,36 @@ import ./sliding { Step }
 import ./turns { Turn }
 import ./view { Point }
 
+// How a piece is shown once it's in place.
+pub type Viewpoint = from_front | from_behind | through_others
+
 // One step, as it looks on the way in and once it's done.
-pub data Frame {
+pub data StepDrawing {
   label: Label,
   instruction: Text,
   moving: Picture,
   seated: Picture,
-  hidden: HiddenView?,
+  seen: Viewpoint,
 }
 
-// What to show in place of a `seated` picture that hides its piece.
-pub data HiddenView { picture: Picture, caption: Text }
-
-pub fn frames(design: Puzzle, pieces: [Part]) -> List<Frame> {
+pub fn draw_steps(design: Puzzle, pieces: [Part]) -> List<StepDrawing> {
   floor = footprint(design.target.cubes)
-  var drawn = List<Frame>(), earlier = List<PaintedCube>()
+  var drawn = List<StepDrawing>(), earlier = List<PaintedCube>()
   for index, step in design.steps {
     label = label_at(pieces, index)
     placed = sliding.placed_by(design.steps[..index])
     distance = standoff(step, placed)
     approaching = picture.painted(drawn_back(step, distance), label.paint())
-    drawn.push(Frame {
+    seen = viewpoint(step.cubes, placed)
+    piece = picture.painted(step.cubes, label.paint())
+    drawn.push(StepDrawing {
       label,
       instruction: instruction(step, design.steps[..index]),
       moving: floor
         .under(picture.cubes(copy earlier + approaching))
         .under(arrow(step, distance, placed)),
-      seated: floor.under(picture.cubes(copy earlier + picture.painted(step.cubes, label.paint()))),
-      hidden: hidden_view(step.cubes, label.paint(), earlier, design.target.cubes),
+      seated: draw_seated(seen, piece, earlier, design.target.cubes),
+      seen,
     })
 
     earlier += picture.painted(step.cubes, Paint { fill: label.pale, edge: "#857b70" })
@@ -45,26 +47,35 @@ pub fn frames(design: Puzzle, pieces: [Part]) -> List<Frame> {
   drawn
 }
 
-// Returns none if the seated piece shows from the front.
-fn hidden_view(piece: [Cube], paint: Paint, earlier: [PaintedCube], target: [Cube]) -> HiddenView? {
-  placed = earlier.map(item => item.cube)
-  if not view.is_hidden(piece, placed) { return none }
-
-  scene = copy earlier + picture.painted(piece, paint)
+// Returns the first viewpoint that shows the piece.
+fn viewpoint(piece: [Cube], placed: [Cube]) -> Viewpoint {
   turn = view.about_face
-  if not view.is_hidden(turn.in_place(piece), turn.in_place(placed)) {
-    turned = scene.map(item => PaintedCube { ..item, cube: turn.apply(item.cube) })
-    behind = footprint(turn.in_place(target)).under(picture.cubes(turned))
-    return HiddenView { picture: behind, caption: "from behind" }
-  }
+  if not view.is_hidden(piece, placed) { return :from_front }
+  if not view.is_hidden(turn.in_place(piece), turn.in_place(placed)) { return :from_behind }
+  :through_others
+}
 
-  front = footprint(target).under(picture.cubes(scene))
-  HiddenView { picture: front.under(showing_through(piece, paint)), caption: "hidden inside" }
+fn draw_seated(
+  seen: Viewpoint,
+  piece: [PaintedCube],
+  earlier: [PaintedCube],
+  target: [Cube],
+) -> Picture {
+  scene = copy earlier + piece
+  match seen {
+    :from_front => footprint(target).under(picture.cubes(scene))
+    :from_behind => {
+      turn = view.about_face
+      turned = scene.map(item => PaintedCube { ..item, cube: turn.apply(item.cube) })
+      footprint(turn.in_place(target)).under(picture.cubes(turned))
+    }
+    :through_others => footprint(target).under(picture.cubes(scene)).under(showing_through(piece))
+  }
 }
 
 // Dashed edges and a see-through color keep the piece from seeming to be in front of the others.
-fn showing_through(piece: [Cube], paint: Paint) -> Picture {
-  Picture { svg, bounds } = picture.cubes(picture.painted(piece, paint))
+fn showing_through(piece: [PaintedCube]) -> Picture {
+  Picture { svg, bounds } = picture.cubes(piece)
   Picture { svg: "<g class='through' opacity='0.7' stroke-dasharray='3 2'>{svg}</g>", bounds }
 }
 

@@ -1,16 +1,16 @@
 import ./samples { shape }
 import ./solid
 
-fn two_piece_frames() -> List<Frame> {
+fn two_drawn_steps() -> List<StepDrawing> {
   base = Step { cubes: shape("000 100 010 110 001"), from: :up }
   lid = Step { cubes: shape("101 011 111"), from: :right }
   design = Puzzle(solid.parse("2x2x2"), [base, lid])
-  frames(design, parts.of(design))
+  draw_steps(design, parts.of(design))
 }
 
 test "each step names its piece and its move, and fades the earlier pieces" {
-  drawn = two_piece_frames()
-  expect drawn.map(frame => "{frame.label.letter}: {frame.instruction}")
+  drawn = two_drawn_steps()
+  expect drawn.map(step => "{step.label.letter}: {step.instruction}")
     == ["B: Set it on the table.", "A: Slide it in from the right."]
   svg = each(drawn[1].moving, drawn[1].seated).svg.text()
   expect (svg.count(Label.a.color), svg.count(Label.b.pale), svg.count(Label.b.color)) == (3, 5, 0)
@@ -24,7 +24,7 @@ test "a step warns if its piece would tip the one below it" {
   post = Step { cubes: shape("000 001 101"), from: :up }
   load = Step { cubes: shape("102 103 104 204"), from: :up }
   design = Puzzle(solid.Solid(post.cubes + load.cubes), [post, load])
-  expect frames(design, parts.of(design)).map(frame => frame.instruction)
+  expect draw_steps(design, parts.of(design)).map(step => step.instruction)
     == ["Set it on the table.", "Lower it from above. Steady it: it may tip."]
 }
 

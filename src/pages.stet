@@ -6,8 +6,8 @@ import ./grid { Cube }
 import ./part_cards
 import ./parts { Part }
 import ./puzzle { Puzzle }
-import ./sheet
 import ./solid_card
+import ./step_cards
 import ./title
 
 // There are bench pages only if the cubes have a size.
@@ -45,6 +45,6 @@ fn add_solid(edit set: Booklet, target: [Cube]) {
 fn answer_pages(design: Puzzle, pieces: [Part], job: Job) -> List<Page> {
   var set = Booklet(:answer, job)
   set.add_command()
-  set.add_deck(sheet.step_cards(design, pieces))
+  set.add_deck(step_cards.deck(design, pieces))
   set.pages()
 }
