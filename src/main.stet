@@ -1,55 +1,18 @@
 // Reads the command line, designs a puzzle, and prints or saves its drawings.
 import cli
 import io
-import shlex
 import system
 import ./bench
-import ./booklet { Job, Paper }
-import ./cube_size { CubeSize }
+import ./booklet { Job }
 import ./cutter
 import ./designer { Design, PieceCount, Rejected }
 import ./folder
+import ./options { Options }
 import ./pages
+import ./remake
 import ./sheet
 import ./sliding { ends_with_size }
 import ./solid { Solid }
-
-type CutCount = Int where it >= 1
-
-const usual_max_cuts = 20_000
-const usual_time_limit = 1m
-
-// Cuts a solid into a block puzzle with just one answer, and draws it as SVG.
-data Options {
-  solid: Text?,  // a size such as 3x3x3 (the default), or pyramid, stairs, chair, arch or well
-  plan: cli.File?,  // read the solid from a file that draws its layers with # and .
-  pieces: PieceCount?,  // how many pieces; by default, about the square root of the number of cubes
-  last: cutter.PieceSize?,  // how many cubes are in the piece that goes in last
-  seed: u64?,  // which puzzle to make; by default, a new one each time
-  out: cli.File?,  // save the SVG here, instead of printing it
-  pages: cli.File?,  // save pages to print in this new or empty folder, instead of one sheet
-  paper: Paper?,  // the size of the pages, a4 by default
-  // add full-size gluing templates for cubes of 5mm to 100mm, as in 20mm or 0.75in
-  cube: CubeSize?,
-  max_cuts: CutCount = usual_max_cuts,  // give up after this many cuts
-  time_limit: Duration = usual_time_limit,  // give up after this long, even in the middle of a cut
-  allow_tipping: Bool,  // accept a top-heavy solid, or a puzzle that may tip when it's finished
-}
-  where solid is none or plan is none, "give a SOLID or a --plan, but not both",
-    pages is none or out is none, "give --pages or --out, but not both",
-    paper is none or pages is not none, "--paper needs --pages",
-    cube is none or pages is not none, "--cube needs --pages"
-
-Options is cli.Cli {
-  solid as "SOLID",
-  pieces as "-p --pieces N",
-  last as "--last N",
-  seed as "-s --seed N",
-  out as "-o --out FILE",
-  pages as "--pages FOLDER",
-  paper as "--paper",
-  cube as "--cube SIZE"
-}
 
 type Failure = no_puzzle(Text) | bad_request(Text) | write_failed(Text)
 
@@ -99,43 +62,9 @@ fn describe(rejected: Rejected) -> Text {
     .join(", ")
 }
 
-fn plan_argument(name: Str) -> Text {
-  // As a word of its own, a name that starts with a dash would be taken for an option.
-  separator = if name.starts_with("-") { "=" } else { " " }
-  "--plan{separator}{shell_word(name)}"
-}
-
-// Spells out in bytes any name that a terminal or an SVG file couldn't show as it is.
-fn shell_word(name: Str) -> Text {
-  if not name.chars.any(char => char.is_unsafe_to_print() or Int(char) is 0xfffe | 0xffff) {
-    return shlex.quote(name)
-  }
-
-  spelled = system.raw_name_bytes(name).map(byte => {
-    is_plain = byte is ' '..='~' and byte is not '\'' | '\\'
-    if is_plain { "{Char(byte)}" } else { "\\{Int(byte).to_radix(8, 3)}" }
-  })
-
-  "$'{spelled.join("")}'"
-}
-
-// Returns the solid, and the arguments that name it.
-fn read_target(options: Options) -> (Solid, Text) {
-  if options.plan is some(plan) {
-    layers = io.read_text(plan.path(), max_bytes: solid.max_plan_bytes)
-    return (solid.parse_plan(layers), plan_argument(plan.text()))
-  }
-
-  name = options.solid else "3x3x3"
-  (solid.parse(name), name)
-}
-
-// A puzzle that was found under a raised limit may be out of reach without it.
-fn raised_limits(options: Options) -> Text {
-  var arguments = ""
-  if options.max_cuts > usual_max_cuts { arguments += " --max-cuts {options.max_cuts}" }
-  if options.time_limit > usual_time_limit { arguments += " --time-limit {options.time_limit}" }
-  arguments
+fn read_target(options: Options) -> Solid {
+  plan = options.plan else return solid.parse(options.solid_name())
+  solid.parse_plan(io.read_text(plan.path(), max_bytes: solid.max_plan_bytes))
 }
 
 fn would_overwrite_plan(options: Options) -> Bool {
@@ -169,7 +98,7 @@ fn run(options: Options) {
   is_unsafe = would_overwrite_plan(options) catch e { fail Failure.bad_request("{e}") }
   if is_unsafe { fail Failure.bad_request("--out would overwrite the plan") }
 
-  (target, target_name) = read_target(options) catch e {
+  target = read_target(options) catch e {
     fail Failure.bad_request(match e {
       solid.Problem(problem) => "{problem.message}"
       io.Error(reason) => "{reason}"
@@ -184,11 +113,7 @@ fn run(options: Options) {
   seed = options.seed else u64(Random.below(1_000_000))
   Design { puzzle, rejected } = search(options, target, piece_count, seed)
 
-  var recipe = "{target_name} --pieces {piece_count}"
-  if options.last is some(size) { recipe += " --last {size}" }
-  recipe += " --seed {seed}{raised_limits(options)}"
-  if options.allow_tipping { recipe += " --allow-tipping" }
-  command = "cubecut {recipe}"
+  command = remake.command(options, piece_count, seed)
   if options.pages is some(name) {
     // The last piece can often be told by its size.
     is_command_a_spoiler = options.last is not none
