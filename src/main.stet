@@ -3,18 +3,57 @@ import cli
 import io
 import system
 import ./bench
-import ./booklet { Job }
+import ./booklet { Job, Page }
 import ./cutter
-import ./designer { Design, PieceCount, Rejected }
+import ./designer { Design, PieceCount }
 import ./folder
 import ./options { Options }
 import ./pages
 import ./remake
+import ./report
 import ./sheet
 import ./sliding { ends_with_size }
 import ./solid { Solid }
 
 type Failure = no_puzzle(Text) | bad_request(Text) | write_failed(Text)
+
+fn folder_failure(name: cli.File, problem: folder.Problem) -> Failure {
+  match problem {
+    :not_empty => :bad_request("--pages: {name} isn't empty")
+    :not_a_folder => :bad_request("--pages: {name} isn't a folder")
+    :unwritable(why) => :write_failed(why)
+  }
+}
+
+fn would_overwrite_plan(options: Options) -> Bool {
+  options.plan is some(plan)
+    and options.out is some(out)
+    and io.is_same_file(plan.path(), out.path())
+}
+
+fn read_target(options: Options) -> Solid {
+  plan = options.plan else return solid.parse(options.solid_name())
+  solid.parse_plan(io.read_text(plan.path(), max_bytes: solid.max_plan_bytes))
+}
+
+// Refuses a bad plan or a bad place to save, before any time goes into a search. Returns the solid.
+fn check_request(options: Options) -> Solid {
+  is_unsafe = would_overwrite_plan(options) catch e { fail Failure.bad_request("{e}") }
+  if is_unsafe { fail Failure.bad_request("--out would overwrite the plan") }
+
+  target = read_target(options) catch e {
+    fail Failure.bad_request(match e {
+      solid.Problem(problem) => "{problem.message}"
+      io.Error(reason) => "{reason}"
+    })
+  }
+
+  if options.pages is some(name) {
+    _ = folder.check_is_free(name.path()) catch e { fail folder_failure(name, e) }
+  }
+
+  target
+}
 
 fn search(options: Options, target: Solid, piece_count: PieceCount, seed: u64) -> Design {
   started = Clock.monotonic()
@@ -31,54 +70,23 @@ fn search(options: Options, target: Solid, piece_count: PieceCount, seed: u64) -
       :top_heavy => Failure.bad_request(
         "the solid is top-heavy, and would tip even if it were glued into one piece. To cut it anyway, add --allow-tipping"
       )
-      :gave_up(rejected) => Failure.no_puzzle("{outcome(rejected)}. {advice(options, rejected)}")
+      :gave_up(rejected) => Failure.no_puzzle(report.gave_up(options, rejected))
     }
   }
 }
 
-fn outcome(rejected: Rejected) -> Text {
-  if rejected.total() == 0 { return "ran out of time before the first cut was checked" }
-  "found no puzzle in {rejected.total().with_noun("cut", "cuts")} ({describe(rejected)})"
+fn page_job(options: Options, command: Str, seed: u64) -> Job {
+  // The last piece can often be told by its size.
+  is_command_a_spoiler = options.last is not none
+  Job { paper: options.paper else :a4, command, is_command_a_spoiler, seed }
 }
 
-fn advice(options: Options, rejected: Rejected) -> Text {
-  tipping = if rejected.would_tip > 0 { "--allow-tipping, " } else { "" }
-  last = if options.last is none { "" } else { "another --last, " }
-  limit = if rejected.total() == options.max_cuts { "--max-cuts" } else { "--time-limit" }
-  "Try {tipping}{last}another number of pieces, or a higher {limit}"
+fn save_pages(name: cli.File, drawn: [Page]) {
+  folder.save(name, drawn) catch e { fail folder_failure(name, e) }
 }
 
-fn describe(rejected: Rejected) -> Text {
-  reasons = [
-    (rejected.dead_ends, "couldn't be carved into different irregular pieces of about one size"),
-    (rejected.no_order, "couldn't be slid together"),
-    (rejected.several_ways, "fit in several ways"),
-    (rejected.would_tip, "would tip when finished"),
-  ]
-
-  reasons
-    .filter(reason => reason.0 > 0)
-    .map(((count, why)) => "{count.with_commas()} {why}")
-    .join(", ")
-}
-
-fn read_target(options: Options) -> Solid {
-  plan = options.plan else return solid.parse(options.solid_name())
-  solid.parse_plan(io.read_text(plan.path(), max_bytes: solid.max_plan_bytes))
-}
-
-fn would_overwrite_plan(options: Options) -> Bool {
-  options.plan is some(plan)
-    and options.out is some(out)
-    and io.is_same_file(plan.path(), out.path())
-}
-
-fn folder_failure(name: cli.File, problem: folder.Problem) -> Failure {
-  match problem {
-    :not_empty => :bad_request("--pages: {name} isn't empty")
-    :not_a_folder => :bad_request("--pages: {name} isn't a folder")
-    :unwritable(why) => :write_failed(why)
-  }
+fn save_sheet(out: cli.File?, svg: Str) {
+  io.save_or_print(out?.path(), add => add(svg)) catch e { fail Failure.write_failed("{e}") }
 }
 
 fn run(options: Options) {
@@ -95,43 +103,19 @@ fn run(options: Options) {
     if options.last is some(size) { ends_with_size(drawn.steps, size) }
   }
 
-  is_unsafe = would_overwrite_plan(options) catch e { fail Failure.bad_request("{e}") }
-  if is_unsafe { fail Failure.bad_request("--out would overwrite the plan") }
-
-  target = read_target(options) catch e {
-    fail Failure.bad_request(match e {
-      solid.Problem(problem) => "{problem.message}"
-      io.Error(reason) => "{reason}"
-    })
-  }
-
-  if options.pages is some(name) {
-    _ = folder.check_is_free(name.path()) catch e { fail folder_failure(name, e) }
-  }
-
+  target = check_request(options)
   piece_count = options.pieces else designer.usual_piece_count(target)
   seed = options.seed else u64(Random.below(1_000_000))
   Design { puzzle, rejected } = search(options, target, piece_count, seed)
 
   command = remake.command(options, piece_count, seed)
   if options.pages is some(name) {
-    // The last piece can often be told by its size.
-    is_command_a_spoiler = options.last is not none
-    job = Job { paper: options.paper else :a4, command, is_command_a_spoiler, seed }
-    folder.save(name, pages.draw(puzzle, job, options.cube)) catch e {
-      fail folder_failure(name, e)
-    }
+    save_pages(name, pages.draw(puzzle, page_job(options, command, seed), options.cube))
   } else {
-    svg = sheet.draw(puzzle, command)
-    io.save_or_print(options.out?.path(), add => add(svg)) catch e {
-      fail Failure.write_failed("{e}")
-    }
+    save_sheet(options.out, sheet.draw(puzzle, command))
   }
 
-  earlier = if rejected.total() == 0 { "" } else { " (before it, {describe(rejected)})" }
-  io.print_error(
-    "{command}: cut {(rejected.total() + 1).with_commas()} fits in just one way{earlier}"
-  )
+  io.print_error(report.found(command, rejected))
   if options.cube is some(size) { io.print_error(bench.summary(puzzle, size)) }
 }
 
