@@ -4,36 +4,51 @@ import error
 import file_details
 import file_trees
 import io
-import system { TreeOptions }
+import system { FileKind, TreeOptions }
 import ./booklet { Page }
 import ./existing_folder { Existing }
 
 pub type Problem = not_empty | not_a_folder | unwritable(Text)
 
-// Returns whether there's an empty folder, rather than nothing at all. Fails if it's neither.
-pub fn check_is_free(folder: Path) -> Bool {
-  stat = io.stat(folder) catch e { fail Problem.unwritable("{e}") }
-  found = stat else return false
-  if found.kind != :folder { fail Problem.not_a_folder }
+// What's there before the pages are saved, and has to be there again if that fails.
+type Destination = missing(Path) | empty(Existing)
 
-  names = io.list_names(folder) catch e { fail Problem.unwritable("{e}") }
-  if not names.is_empty() { fail Problem.not_empty }
-  true
+// Fails unless the folder is missing or empty.
+pub fn check_is_free(folder: Path) {
+  if kind_of(folder) is some(kind) { check_is_empty_folder(folder, kind) }
 }
 
-fn tree_options() -> TreeOptions { TreeOptions { max_total_bytes: Size.largest(), mode: 0o666 } }
+fn kind_of(place: Path) -> FileKind? {
+  stat = io.stat(place) catch e { fail Problem.unwritable("{e}") }
+  stat?.kind
+}
+
+fn check_is_empty_folder(place: Path, kind: FileKind) {
+  if kind != :folder { fail Problem.not_a_folder }
+
+  names = io.list_names(place) catch e { fail Problem.unwritable("{e}") }
+  if not names.is_empty() { fail Problem.not_empty }
+}
+
+fn Destination.new(folder: cli.File) -> Destination {
+  kind = kind_of(folder.path()) else return :missing(folder.path())
+  check_is_empty_folder(folder.path(), kind)
+  :empty(Existing(folder) catch e { fail Problem.unwritable("{e}") })
+}
+
+fn Destination.place(self) -> Path {
+  match self {
+    :missing(place) => place
+    :empty(original) => original.place
+  }
+}
 
 pub fn save(folder: cli.File, pages: [Page]) {
-  existed = check_is_free(folder.path())
-  existing = (if existed { some(Existing(folder)) } else { none }) catch e {
-    fail Problem.unwritable("{e}")
-  }
-
-  place = existing?.place else folder.path()
-  save_with_parents(folder, place, existing, pages) catch e {
-    if e.code == "exists" { _ = check_is_free(folder.path()) }
+  destination = Destination(folder)
+  save_with_parents(folder, destination, pages) catch e {
+    if e.code == "exists" { check_is_free(folder.path()) }
     if not e.had_no_effect() {
-      take_back(place, existing, pages) catch _ {
+      take_back(destination, pages) catch _ {
         fail Problem.unwritable("{e.detail()}, and the pages may have been left there")
       }
     }
@@ -42,40 +57,56 @@ pub fn save(folder: cli.File, pages: [Page]) {
   }
 }
 
-fn save_with_parents(folder: cli.File, place: Path, existing: Existing?, pages: [Page]) {
-  save_whole(place, existing, pages) catch error.Error { code: "missing", .. } {
+fn save_with_parents(folder: cli.File, destination: Destination, pages: [Page]) {
+  save_whole(destination, pages) catch error.Error { code: "missing", .. } {
     io.make_folders("{folder.setting().parent_folder()}") catch e { fail e.no_effect_error() }
-    save_whole(place, existing, pages)
+    save_whole(destination, pages)
   }
 }
 
+fn tree_options() -> TreeOptions { TreeOptions { max_total_bytes: Size.largest(), mode: 0o666 } }
+
 // Fills a hidden folder, and then renames it. The rename refuses a folder that another run has
 // filled meanwhile.
-fn save_whole(place: Path, existing: Existing?, pages: [Page]) {
+fn save_whole(destination: Destination, pages: [Page]) {
   options = TreeOptions { ..tree_options(), allow_empty_target: true }
-  file_trees.save_tree_with(place, options, tree => {
-    if existing is some(original) { original.pass_on_sharing() }
+  file_trees.save_tree_with(destination.place(), options, tree => {
+    if destination is :empty(original) { original.pass_on_sharing() }
     for page in pages { tree.add_file(page.name, add => add(page.svg)) }
   })
 }
 
-// The disk can fail just after the rename. Swapping in an empty folder removes the pages all at
-// once, and can't wait for a sync from that disk.
-fn take_back(place: Path, existing: Existing?, pages: [Page]) {
-  if not holds_just(place, pages) { return }
+// The disk can fail just after the rename.
+fn take_back(destination: Destination, pages: [Page]) {
+  if not holds_just(destination.place(), pages) { return }
 
+  match destination {
+    :missing(place) => remove_again(place)
+    :empty(original) => empty_again(original)
+  }
+}
+
+// Swapping in an empty folder removes the pages all at once, and can't wait for a sync from a disk
+// that's failing.
+fn swap_options() -> TreeOptions {
+  TreeOptions { ..tree_options(), replace_target: true, durable: false }
+}
+
+fn remove_again(place: Path) {
+  file_trees.save_tree_with(place, swap_options(), tree => tree.add_folder(""))
+  _ = io.remove_folder_if_empty(place, durable: false)
+}
+
+fn empty_again(original: Existing) {
   // The swap refuses a folder that's open to a group other than a new folder's.
-  if existing is not none { file_details.chmod(place, 0o700) }
-  options = TreeOptions { ..tree_options(), replace_target: true, durable: false }
-  file_trees.save_tree_with(place, options, tree => {
+  file_details.chmod(original.place, 0o700)
+  file_trees.save_tree_with(original.place, swap_options(), tree => {
     tree.add_folder("")
-    if existing is some(original) { original.pass_on_sharing() }
+    original.pass_on_sharing()
   }) catch e {
-    if existing is some(original) { file_details.chmod(place, original.mode) }
+    file_details.chmod(original.place, original.mode)
     fail e
   }
-
-  if existing is none { _ = io.remove_folder_if_empty(place, durable: false) }
 }
 
 fn holds_just(place: Path, pages: [Page]) -> Bool {

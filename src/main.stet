@@ -49,7 +49,7 @@ fn check_request(options: Options) -> Solid {
   }
 
   if options.pages is some(name) {
-    _ = folder.check_is_free(name.path()) catch e { fail folder_failure(name, e) }
+    folder.check_is_free(name.path()) catch e { fail folder_failure(name, e) }
   }
 
   target
