@@ -8,6 +8,7 @@ import ./puzzle { Puzzle }
 import ./sliding { Step }
 import ./turns { Turn }
 import ./view { Point }
+import ./visibility { is_arrow_hidden_at, is_piece_hidden }
 
 // How a piece is shown once it's in place.
 pub type Viewpoint = from_front | from_behind | through_others
@@ -50,8 +51,8 @@ pub fn draw_steps(design: Puzzle, pieces: [Part]) -> List<StepDrawing> {
 // Returns the first viewpoint that shows the piece.
 fn viewpoint(piece: [Cube], placed: [Cube]) -> Viewpoint {
   turn = view.about_face
-  if not view.is_hidden(piece, placed) { return :from_front }
-  if not view.is_hidden(turn.in_place(piece), turn.in_place(placed)) { return :from_behind }
+  if not is_piece_hidden(piece, placed) { return :from_front }
+  if not is_piece_hidden(turn.in_place(piece), turn.in_place(placed)) { return :from_behind }
   :through_others
 }
 
@@ -158,15 +159,10 @@ fn arrow(step: Step, distance: Int, placed: [Cube]) -> Picture {
     path = List.filled_by(distance, back => cube.moved(step.from, back))
     stop = cube.moved(step.from, -1)
     is_stopped = stop.z < 0 or placed.has(stop)
-    (path.count(spot => is_center_hidden(spot, scene)), not is_stopped, -view.nearness(cube))
+    (path.count(spot => is_arrow_hidden_at(spot, scene)), not is_stopped, -view.nearness(cube))
   }) else panic("some cube of a piece is in the lead")
 
   arrow_to(leading_face(guide, step.from), step.from, distance)
-}
-
-fn is_center_hidden(spot: Cube, scene: [Cube]) -> Bool {
-  center = view.midpoint(view.project(spot), view.project(spot.plus(Cube { x: 1, y: 1, z: 1 })))
-  scene.any(other => view.nearness(other) > view.nearness(spot) and view.covers(other, center))
 }
 
 // The arrow is half a cube shorter than the path, to leave a gap at its tail.

@@ -1,5 +1,6 @@
 import ./samples { shape }
 import ./solid
+import ./visibility { shows_in_pose }
 
 fn two_drawn_steps() -> List<StepDrawing> {
   base = Step { cubes: shape("000 100 010 110 001"), from: :up }
@@ -44,8 +45,8 @@ test "a piece on its way in is drawn clear of the others" (from: Direction) {
   placed = grid.block(3, 3, 3).filter(cube => not sliding.is_in_way(step.cubes[0], from, cube))
   scene = placed + drawn_back(step, standoff(step, placed))
   for cube in scene {
-    expect view.is_visible(cube, scene) == view.is_visible(cube, placed + [cube])
+    expect shows_in_pose(cube, scene) == shows_in_pose(cube, placed + [cube])
   }
 
-  expect view.is_visible(scene[scene.size - 1], scene)
+  expect shows_in_pose(scene[scene.size - 1], scene)
 }

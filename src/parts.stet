@@ -4,6 +4,7 @@ import ./grid { Cube }
 import ./layers
 import ./motions { are_congruent }
 import ./picture { Paint, Picture }
+import ./poses { best_pose }
 import ./puzzle { Puzzle }
 import ./view
 
@@ -57,7 +58,7 @@ pub fn of(design: Puzzle) -> List<Part> {
     invariant every entry in poses { is_pose_of(design, entry.2, entry.1) }
     invariant every at, entry in poses { entry.2 == at }
 
-    poses.push((step.cubes.size, view.best_pose(step.cubes), index))
+    poses.push((step.cubes.size, best_pose(step.cubes), index))
   }
 
   var parts = List<Part>()
