@@ -50,10 +50,11 @@ pub fn draw_steps(design: Puzzle, pieces: [Part]) -> List<StepDrawing> {
 
 // Returns the first viewpoint that shows the piece.
 fn viewpoint(piece: [Cube], placed: [Cube]) -> Viewpoint {
-  turn = view.about_face
   if not is_piece_hidden(piece, placed) { return :from_front }
-  if not is_piece_hidden(turn.in_place(piece), turn.in_place(placed)) { return :from_behind }
-  :through_others
+
+  turn = view.about_face
+  is_hidden_behind = is_piece_hidden(turn.about_origin(piece), turn.about_origin(placed))
+  if is_hidden_behind { :through_others } else { :from_behind }
 }
 
 fn draw_seated(
@@ -68,7 +69,7 @@ fn draw_seated(
     :from_behind => {
       turn = view.about_face
       turned = scene.map(item => PaintedCube { ..item, cube: turn.apply(item.cube) })
-      footprint(turn.in_place(target)).under(picture.cubes(turned))
+      footprint(turn.about_origin(target)).under(picture.cubes(turned))
     }
     :through_others => footprint(target).under(picture.cubes(scene)).under(showing_through(piece))
   }
@@ -83,7 +84,7 @@ fn showing_through(piece: [PaintedCube]) -> Picture {
 // Draws the whole solid after a turn, with each piece in its own color.
 pub fn finished(design: Puzzle, pieces: [Part], turn: Turn) -> Picture {
   picture.cubes(pieces.flat_map(part => {
-    turned = turn.in_place(design.steps[part.step].cubes)
+    turned = turn.about_origin(design.steps[part.step].cubes)
     picture.painted(turned, part.label.paint())
   }))
 }

@@ -6,7 +6,7 @@ import ./sliding { Step, ends_with_size }
 
 // The drawings look from the front right, so a move from the left or the back is harder to read.
 // A step after which something has to be held is worse than any number of those.
-const hidden_move_effort = 1
+const left_or_back_effort = 1
 const tipping_effort = 100
 
 data Plan { steps: List<Step>, effort: Int }
@@ -56,7 +56,7 @@ fn add_one_piece<E>(
       // The directions are listed from the easiest to the hardest.
       from = Direction.all.first_where(side => sliding.can_place(piece, side, placed)) else continue
       var effort = plan.effort
-      if from is :left | :back { effort += hidden_move_effort }
+      if from is :left | :back { effort += left_or_back_effort }
 
       var now_placed = is_placed
       now_placed[index] = true

@@ -16,7 +16,7 @@ pub fn best_pose(piece: [Cube]) -> List<Cube> {
 
 // Lists what makes a pose hard to read, worst first.
 fn pose_faults(pose: [Cube]) -> List<Int> {
-  behind = about_face.in_place(pose)
+  behind = about_face.about_origin(pose)
   var never_seen = 0, seen_once = 0
   for index, cube in pose {
     views = [shows_in_pose(cube, pose), shows_in_pose(behind[index], behind)].count(shows => shows)

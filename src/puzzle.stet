@@ -71,7 +71,7 @@ fn has_twins(steps: [Step]) -> Bool {
   false
 }
 
-pub type Flaw = bad_fill | loose_cubes | plain_piece | twin_pieces | cannot_assemble | several_ways
+pub type Flaw = bad_fill | not_joined | plain_piece | twin_pieces | cannot_assemble | several_ways
 
 // Accepts the steps as a puzzle, or fails with the first rule that they break.
 pub fn Puzzle.new<E>(
@@ -84,7 +84,7 @@ pub fn Puzzle.new<E>(
   cubes = placed_by(steps)
   if not target.cubes.all(cube => cubes.count(other => other == cube) == 1) { fail Flaw.bad_fill }
   if not cubes.all(cube => target.cubes.has(cube)) { fail Flaw.bad_fill }
-  if not steps.all(step => grid.is_joined(step.cubes)) { fail Flaw.loose_cubes }
+  if not steps.all(step => grid.is_joined(step.cubes)) { fail Flaw.not_joined }
   if steps.any(step => grid.is_block(step.cubes)) { fail Flaw.plain_piece }
   for index, step in steps {
     if not sliding.can_place(step.cubes, step.from, placed_by(steps[..index])) {

@@ -15,7 +15,7 @@ test "a gap, an overlap or a cube that sticks out is refused" {
 }
 
 test "a piece that can't be glued is refused" {
-  expect Puzzle(small_cube(), from_above("000 100 010 110 001 111, 101 011")) fails Flaw.loose_cubes
+  expect Puzzle(small_cube(), from_above("000 100 010 110 001 111, 101 011")) fails Flaw.not_joined
 }
 
 test "a piece that's left in the air, comes from below or hits another is refused" {

@@ -107,7 +107,7 @@ pub fn Solid.symmetries(self) -> List<List<Int>> {
 fn Solid.symmetry_for(self, turn: Turn) -> List<Int> {
   claim @has_symmetry(result)
 
-  turned = turn.in_place(@cubes)
+  turned = turn.about_origin(@cubes)
   low = grid.low_corner(turned)
   spec motion = Motion { turn, shift: spot(low).negated() }
   moved = turned.map(cube => cube.minus(low))

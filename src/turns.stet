@@ -31,7 +31,7 @@ pub fn Turn.apply(self, cube: Cube) -> Cube {
 }
 
 // Returns the shape after a turn about the origin, with its cubes in the same order.
-pub fn Turn.in_place(self, cubes: [Cube]) -> List<Cube> {
+pub fn Turn.about_origin(self, cubes: [Cube]) -> List<Cube> {
   claim motions.turning(self).moves_each(cubes, result)
 
   cubes.map(cube => @apply(cube))
@@ -42,7 +42,7 @@ pub fn Turn.shape(self, cubes: [Cube]) -> List<Cube> {
   claim is_turned_copy(cubes, self, result)
   claim if has_no_repeats(cubes) { is_normal(result) }
 
-  turned = @in_place(cubes)
+  turned = @about_origin(cubes)
   moved = grid.normalized(turned)
   proof motions.turn_then_shift(cubes, self, turned, moved)
   moved
