@@ -1,4 +1,4 @@
-// The 24 ways to turn a shape in the hand. None of them is a reflection.
+// The 24 ways to turn a shape in the hand. motions.stet proves that none mirrors or bends it.
 import ./grid { Cube, Direction, has_no_repeats, is_normal }
 import ./motions { are_congruent, is_turned_copy, spot }
 
@@ -10,6 +10,7 @@ pub data Turn { top: Direction, spin: Spin }
 pub const all: List<Turn> = Direction.all.flat_map(top => Spin.all.map(spin => Turn { top, spin }))
 
 pub fn Turn.apply(self, cube: Cube) -> Cube {
+  // This is what makes `motions.never_mirrors` and `motions.never_bends` true of the code.
   claim spot(result) == spot(cube).turned(self)
 
   Cube { x, y, z } = cube
@@ -101,21 +102,4 @@ pub fn is_same_shape(a: [Cube], b: [Cube]) -> Bool {
   }
 
   poses.has(wanted)
-}
-
-// The signed volume that three vectors span. A mirror changes its sign.
-spec fn handedness(a: Cube, b: Cube, c: Cube) -> Int {
-  a.x * (b.y * c.z - b.z * c.y) - a.y * (b.x * c.z - b.z * c.x) + a.z * (b.x * c.y - b.y * c.x)
-}
-
-spec fn squared_distance(a: Cube, b: Cube) -> Int {
-  (a.x - b.x) * (a.x - b.x) + (a.y - b.y) * (a.y - b.y) + (a.z - b.z) * (a.z - b.z)
-}
-
-pub proof fn never_mirrors(turn: Turn, a: Cube, b: Cube, c: Cube) {
-  claim handedness(turn.apply(a), turn.apply(b), turn.apply(c)) == handedness(a, b, c)
-}
-
-pub proof fn never_bends(turn: Turn, a: Cube, b: Cube) {
-  claim squared_distance(turn.apply(a), turn.apply(b)) == squared_distance(a, b)
 }
