@@ -156,15 +156,20 @@ pub spec fn share_a_face(a: Cube, b: Cube) -> Bool {
   (a.x - b.x).abs() + (a.y - b.y).abs() + (a.z - b.z).abs() == 1
 }
 
-// Whether the cubes that are in `part` would come away from the rest, having no face to glue.
+// Whether none of the cubes that are in `part` has a face to glue to the rest.
+spec fn is_detached(part: [Cube], cubes: [Cube]) -> Bool {
+  every a in cubes {
+    every b in cubes {
+      if share_a_face(a, b) { part.has(a) == part.has(b) }
+    }
+  }
+}
+
+// Whether the cubes that are in `part` would come away from the rest.
 pub spec fn comes_away(part: [Cube], cubes: [Cube]) -> Bool {
   (any cube in cubes { part.has(cube) })
     and (any cube in cubes { not part.has(cube) })
-    and every a in cubes {
-      every b in cubes {
-        if share_a_face(a, b) { part.has(a) == part.has(b) }
-      }
-    }
+    and is_detached(part, cubes)
 }
 
 pub spec fn holds_together(cubes: [Cube]) -> Bool {
@@ -176,31 +181,8 @@ pub fn is_joined(cubes: [Cube]) -> Bool {
   claim result == holds_together(cubes)
 
   first = cubes.first() else return false
-  var unreached = Set.of(cubes), waiting: List<Cube> = [first]
-  unreached.swap_remove(first)
-  while waiting.pop() is some(cube) {
-    invariant not unreached.has(first)
-    invariant every other: Cube {
-      if unreached.has(other) { cubes.has(other) }
-    }
-
-    invariant every other in waiting { cubes.has(other) and not unreached.has(other) }
-    invariant every a in cubes {
-      every b in cubes {
-        if share_a_face(a, b) and unreached.has(b) { unreached.has(a) or waiting.has(a) }
-      }
-    }
-
-    invariant every part: List<Cube> {
-      if comes_away(part, cubes) {
-        every other in cubes { unreached.has(other) or part.has(other) == part.has(first) }
-      }
-    }
-
-    reach_neighbors(cube, edit unreached, edit waiting)
-  }
-
-  prove unreached.is_empty() or comes_away(unreached.keys(), cubes)
+  unreached = out_of_reach([first], cubes)
+  prove unreached.is_empty() or comes_away(unreached, cubes)
   unreached.is_empty()
 }
 
@@ -209,12 +191,7 @@ pub fn is_joined(cubes: [Cube]) -> Bool {
 pub spec fn drops(part: [Cube], cubes: [Cube]) -> Bool {
   (every cube in cubes {
     if part.has(cube) { cube.z != 0 }
-  })
-    and every a in cubes {
-      every b in cubes {
-        if share_a_face(a, b) { part.has(a) == part.has(b) }
-      }
-    }
+  }) and is_detached(part, cubes)
 }
 
 // Returns the cubes that no chain of glued faces joins to the base layer.
@@ -228,11 +205,36 @@ pub fn unheld(cubes: [Cube]) -> List<Cube> {
     }
   }
 
-  var unreached = Set.of(cubes.filter(cube => cube.z != 0))
-  var waiting = cubes.filter(cube => cube.z == 0)
+  out_of_reach(cubes.filter(cube => cube.z == 0), cubes)
+}
+
+// Returns the cubes that no chain of glued faces joins to one of the starts.
+fn out_of_reach(starts: [Cube], cubes: [Cube]) -> List<Cube> {
+  proved require every start in starts { cubes.has(start) }
+  claim every cube in result { cubes.has(cube) and not starts.has(cube) }
+  claim is_detached(result, cubes)
+
+  // It never jumps a gap: a cube that it reaches is on some start's side of any detached part.
+  claim every part: List<Cube> {
+    if is_detached(part, cubes) {
+      every cube in cubes {
+        result.has(cube) or any start in starts { part.has(start) == part.has(cube) }
+      }
+    }
+  }
+
+  var unreached = Set.of(cubes), waiting = copy starts
+  for at, start in starts {
+    invariant every other: Cube {
+      unreached.has(other) == (cubes.has(other) and not starts[..at].has(other))
+    }
+
+    unreached.swap_remove(start)
+  }
+
   while waiting.pop() is some(cube) {
     invariant every other: Cube {
-      if unreached.has(other) { cubes.has(other) and other.z != 0 }
+      if unreached.has(other) { cubes.has(other) and not starts.has(other) }
     }
 
     invariant every other in waiting { cubes.has(other) and not unreached.has(other) }
@@ -243,9 +245,9 @@ pub fn unheld(cubes: [Cube]) -> List<Cube> {
     }
 
     invariant every part: List<Cube> {
-      if drops(part, cubes) {
+      if is_detached(part, cubes) {
         every other in cubes {
-          if part.has(other) { unreached.has(other) }
+          unreached.has(other) or any start in starts { part.has(start) == part.has(other) }
         }
       }
     }
@@ -253,13 +255,15 @@ pub fn unheld(cubes: [Cube]) -> List<Cube> {
     reach_neighbors(cube, edit unreached, edit waiting)
   }
 
+  left = unreached.keys()
+  prove every other: Cube { left.has(other) == unreached.has(other) }
   prove every a in cubes {
     every b in cubes {
-      if share_a_face(a, b) { share_a_face(b, a) and unreached.has(a) == unreached.has(b) }
+      if share_a_face(a, b) { share_a_face(b, a) and left.has(a) == left.has(b) }
     }
   }
 
-  cubes.filter(cube => unreached.has(cube))
+  left
 }
 
 // Moves the cube's neighbors from `unreached` to `waiting`.
