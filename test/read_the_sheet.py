@@ -4,7 +4,6 @@
 It takes every cube from where it's drawn on the page, and shares no code with the program.
 """
 import collections
-import functools
 import itertools
 import math
 import os
@@ -12,7 +11,10 @@ import re
 import subprocess
 import unicodedata
 import xml.etree.ElementTree as ElementTree
-from fractions import Fraction
+
+from support.balance import may_tip
+from support.geometry import cube_at, from_behind, normal, orientations, project, shifted, shows
+from support.solver import count_ways
 
 # Where each instruction says that the piece starts.
 SIDES = {
@@ -21,57 +23,8 @@ SIDES = {
     "from the left": (-1, 0, 0), "from the right": (1, 0, 0),
 }
 
-# The way to the viewer. All the points along it are drawn at one spot.
-SIGHT = (195, -338, 229)
-
 # How often each kind of step has been checked, so that none goes untried.
 SEEN = collections.Counter()
-
-
-def rotations():
-    """The signed permutations of the axes whose determinant is 1."""
-    for axes in itertools.permutations(range(3)):
-        parity = (-1) ** sum(a > b for a, b in itertools.combinations(axes, 2))
-        for signs in itertools.product((1, -1), repeat=3):
-            if parity * math.prod(signs) == 1:
-                yield lambda c, a=axes, s=signs: tuple(c[a[i]] * s[i] for i in range(3))
-
-
-ROTATIONS = list(rotations())
-
-
-def shifted(cubes, by, times=1):
-    right, back, up = by[0] * times, by[1] * times, by[2] * times
-    return frozenset([(x + right, y + back, z + up) for x, y, z in cubes])
-
-
-def low_corner(cubes):
-    return tuple(map(min, zip(*cubes)))
-
-
-def normal(cubes):
-    return shifted(cubes, low_corner(cubes), -1)
-
-
-def orientations(cubes):
-    return {normal([turn(cube) for cube in cubes]) for turn in ROTATIONS}
-
-
-def project(x, y, z):
-    return 26 * x + 15 * y, 8 * x - 13 * y - 26 * z
-
-
-@functools.lru_cache(maxsize=None)
-def cube_at(spot):
-    """Undoes the projection. Two cubes that are drawn at one spot are at least 338 apart in y."""
-    found = []
-    for y in range(-168, 169):
-        x = (spot[0] - 15 * y) // 26
-        z = (8 * x - 13 * y - spot[1]) // 26
-        if project(x, y, z) == spot:
-            found.append((x, y, z))
-    [cube] = found
-    return cube
 
 
 def with_class(element, name):
@@ -227,87 +180,6 @@ def check_arrow(picture, piece, side, distance):
     ), "an arrow doesn't follow its piece"
 
 
-def convex_hull(points):
-    """Returns the edges of the hull, counterclockwise."""
-    edges = []
-    for run in sorted(points), sorted(points, reverse=True):
-        chain = []
-        for point in run:
-            while len(chain) > 1 and not is_left_of(chain[-2], chain[-1], point):
-                chain.pop()
-            chain.append(point)
-        edges += zip(chain, chain[1:])
-    return edges
-
-
-def is_left_of(a, b, point):
-    return (b[0] - a[0]) * (point[1] - a[1]) > (b[1] - a[1]) * (point[0] - a[0])
-
-
-def rise(piece, x, y):
-    """How far a point rises, in terms of a small lift and two tilts of its piece, each both ways."""
-    if piece == "table":
-        return {}
-    return {
-        (piece, motion, sign): Fraction(sign * lever)
-        for motion, lever in enumerate((1, x, y))
-        for sign in (1, -1)
-    }
-
-
-def plus(terms, others, times):
-    total = dict(terms)
-    for name, factor in others.items():
-        total[name] = total.get(name, 0) + times * factor
-    return {name: factor for name, factor in total.items() if factor}
-
-
-def can_be_negative(goal, limits):
-    """Whether some unknowns >= 0 make the goal < 0 and each limit >= 0. This is exact."""
-    # With some slack in each limit, the question is whether the goal can fall without end. That's
-    # the same question, but has far fewer ties to wander among.
-    limits = {name: limits[name] | {"slack": index} for index, name in enumerate(limits, 1)}
-    while falling := [name for name, factor in goal.items() if factor < 0 and name != "slack"]:
-        unknown = min(falling)
-        blocking = [name for name, limit in limits.items() if limit.get(unknown, 0) < 0]
-        if not blocking:
-            return True
-        _, tightest = min(
-            (limits[name].get("slack", 0) / -limits[name][unknown], name) for name in blocking
-        )
-        # The limit's own value takes over as an unknown.
-        limit = limits.pop(tightest)
-        zero = plus({}, limit | {tightest: -1}, -1 / limit[unknown])
-        limits[unknown] = {unknown: 1}
-        goal = plus(goal, zero, goal[unknown])
-        for name, other in limits.items():
-            if unknown in other:
-                limits[name] = plus(other, zero, other[unknown])
-    return False
-
-
-@functools.lru_cache(maxsize=None)
-def may_tip(pieces):
-    """Whether some small motion lowers their weight, with none sinking into another or the table.
-
-    The program looks for forces that hold them up. There are some just if there's no such motion.
-    """
-    owner = {cube: index for index, piece in enumerate(pieces) for cube in piece}
-    inset, half = (Fraction(1, 100), Fraction(99, 100)), Fraction(1, 2)
-    energy, contacts = {}, collections.defaultdict(set)
-    for (x, y, z), upper in owner.items():
-        energy = plus(energy, rise(upper, x + half, y + half), 1)
-        lower = owner.get((x, y, z - 1)) if z else "table"
-        if lower not in (None, upper):
-            contacts[upper, lower] |= {(x + right, y + back) for right in inset for back in inset}
-    gaps = [
-        plus(rise(upper, *corner), rise(lower, *corner), -1)
-        for (upper, lower), corners in contacts.items()
-        for corner, _ in convex_hull(corners)
-    ]
-    return can_be_negative(energy, {(len(pieces), index): gap for index, gap in enumerate(gaps)})
-
-
 def check_footprint(picture, target):
     drawn = {frozenset(polygon_points(square)) for square in picture.findall("{*}g/{*}polygon")}
     assert drawn == {
@@ -326,27 +198,6 @@ def check_finished(sheet, color_of):
         drawn = [(spot_of(use), use.get("fill")) for use in picture.findall("{*}use")]
         wanted = [(project(sign * x, sign * y, z), color) for (x, y, z), color in color_of.items()]
         assert sorted(drawn) == sorted(wanted), "the Finished card shows some other assembly"
-
-
-def from_behind(cubes):
-    return frozenset((-x, -y, z) for x, y, z in cubes)
-
-
-@functools.lru_cache(maxsize=None)
-def blocks_sight(offset, start):
-    """Whether the line from a point to the viewer meets the cube whose low corner is at `offset`."""
-    spans = [((low - at) / pace, (low + 1 - at) / pace) for low, at, pace in zip(offset, start, SIGHT)]
-    enters, leaves = max(map(min, spans)), min(map(max, spans))
-    return enters <= leaves and leaves > 0
-
-
-def shows(piece, others):
-    """Whether the middle of one of the piece's faces can be seen."""
-    return any(
-        not any(blocks_sight(offset, middle) for offset in shifted(piece | others, cube, -1))
-        for cube in piece
-        for middle in [(0.5, 0.5, 1), (0.5, 0, 0.5), (1, 0.5, 0.5)]
-    )
 
 
 def read_seated(card, color, built, target):
@@ -507,35 +358,6 @@ def check_painting_order(picture):
     cubes = [cube_at(spot_of(use)) for use in picture.findall("{*}use")]
     for (x, y, z), (later_x, later_y, later_z) in itertools.combinations(cubes, 2):
         assert not (x >= later_x and y <= later_y and z >= later_z), "a hidden cube shows"
-
-
-def count_ways(target, shapes):
-    """Counts the divisions of the target into the shapes, apart from rotations."""
-    starting_at = {cube: [] for cube in target}
-    for index, shape in enumerate(shapes):
-        for pose in orientations(shape):
-            at_origin = shifted(pose, min(pose), -1)
-            for cube in target:
-                place = shifted(at_origin, cube)
-                if place <= target:
-                    starting_at[cube].append((index, place))
-
-    ways = set()
-
-    def fill(empty, chosen):
-        if empty:
-            for index, place in starting_at[min(empty)]:
-                if index not in chosen and place <= empty:
-                    fill(empty - place, {**chosen, index: place})
-            return
-        images = set()
-        for turn in ROTATIONS:
-            low = low_corner([turn(cube) for cube in target])
-            images.add(frozenset(shifted(map(turn, place), low, -1) for place in chosen.values()))
-        ways.add(frozenset(images))
-
-    fill(target, {})
-    return len(ways)
 
 
 def check(arguments, cube_count, recount=True):
