@@ -14,9 +14,9 @@ import subprocess
 import xml.etree.ElementTree as ElementTree
 from decimal import Decimal
 
-from read_the_sheet import (
-    box, check_packed, cube_corners, cubes_in, marks, numbers, read_part, read_styles, transformed,
-    with_class,
+from support.cards import read_part, read_target
+from support.svg import (
+    box, check_packed, cube_corners, marks, numbers, read_styles, transformed, with_class,
 )
 
 PAPERS = {"a4": (210, 297), "letter": (215.9, 279.4)}
@@ -255,7 +255,7 @@ def check_bench(bench, sheet, size, paper):
         check_packed([page.box(each) for each in legend], [(0, math.inf)] * 2, "the legend")
         assert not page.body.findall(".//{*}use"), "a bench page has a picture"
 
-    target = cubes_in(with_class(sheet.find(".//*[@id='target']"), "picture")[0])
+    target = read_target(sheet)
     sides = " x ".join(f"{(amount * (high + 1)).normalize():f}" for _, high in box(target))
     joints = sum(map(count_joints, pieces.values()))
     cubes = f"{len(target)} cubes of {amount.normalize():f} {unit}"

@@ -9,12 +9,16 @@ import math
 import os
 import re
 import subprocess
-import unicodedata
 import xml.etree.ElementTree as ElementTree
 
 from support.balance import may_tip
+from support.cards import read_part, read_target
 from support.geometry import cube_at, from_behind, normal, orientations, project, shifted, shows
 from support.solver import count_ways
+from support.svg import (
+    box, check_packed, cube_corners, cubes_in, marks, numbers, path_points, polygon_points,
+    read_styles, spot_of, spots, transformed, with_class,
+)
 
 # Where each instruction says that the piece starts.
 SIDES = {
@@ -25,84 +29,6 @@ SIDES = {
 
 # How often each kind of step has been checked, so that none goes untried.
 SEEN = collections.Counter()
-
-
-def with_class(element, name):
-    return [each for each in element.iter() if each.get("class") == name]
-
-
-def spot_of(use):
-    return int(use.get("x")), int(use.get("y"))
-
-
-def spots(picture, color=None):
-    return {spot_of(use) for use in picture.findall("{*}use") if color in (None, use.get("fill"))}
-
-
-def cubes_in(picture, color=None):
-    return frozenset(map(cube_at, spots(picture, color)))
-
-
-def numbers(text):
-    return [float(number) for number in re.findall(r"-?\d+(?:\.\d+)?", text)]
-
-
-def polygon_points(polygon):
-    return [tuple(numbers(pair)) for pair in polygon.get("points").split()]
-
-
-def path_points(path):
-    points = []
-    for command, text in re.findall(r"([A-Za-z])([^A-Za-z]+)", path.get("d")):
-        values = numbers(text)
-        if command == "H":
-            values = values[0], points[-1][1]
-        elif command == "V":
-            values = points[-1][0], values[0]
-        else:
-            assert command in "ML"
-        points.append(tuple(values))
-    return points
-
-
-def transformed(points, element):
-    """Returns where the element's own points are in its parent."""
-    for name, text in reversed(re.findall(r"(\w+)\((.*?)\)", element.get("transform", ""))):
-        values = numbers(text)
-        if name == "translate":
-            points = [(x + values[0], y + values[1]) for x, y in points]
-        elif name == "scale":
-            [scale] = values
-            assert scale > 0
-            points = [(x * scale, y * scale) for x, y in points]
-        else:
-            assert name == "rotate"
-            [angle] = map(math.radians, values)
-            cos, sin = math.cos(angle), math.sin(angle)
-            points = [(x * cos - y * sin, x * sin + y * cos) for x, y in points]
-    return points
-
-
-def read_part(card):
-    """Returns a piece's letter, color and cubes, after checking that its three drawings agree."""
-    color = card.find("{*}circle").get("stroke")
-    front, back, plan = with_class(card, "picture")
-    cubes = normal([
-        (int(square.get("x")) // 15, -int(square.get("y")) // 15, z)
-        for z, layer in enumerate(with_class(plan, "layer"))
-        for square in layer.findall("{*}rect")
-        if square.get("fill") == color
-    ])
-    assert cubes_in(front) == cubes
-    assert cubes_in(back) == normal([(-x, -y, z) for x, y, z in cubes])
-
-    joined = {min(cubes)}
-    for _ in cubes:
-        joined |= {a for a in cubes for b in joined if math.dist(a, b) == 1}
-    assert joined == cubes, "a piece can't be glued"
-    assert len(cubes) < math.prod(max(axis) + 1 for axis in zip(*cubes)), "a piece is a plain block"
-    assert card.findall("{*}text")[1].text == f"{len(cubes)} cubes"
-    return with_class(card, "badge")[0].text, (color, cubes)
 
 
 def plan_percent(piece, per_row):
@@ -263,78 +189,6 @@ def follow_steps(sheet, parts, target):
     return placed, color_of
 
 
-def cube_corners(sheet):
-    """Returns the corners of the one cube that's defined, which shows its top, front and right."""
-    faces = {frozenset(polygon_points(face)) for face in sheet.find(".//*[@id='cube']")}
-    corners = list(itertools.product((0, 1), repeat=3))
-    assert faces == {
-        frozenset(project(*corner) for corner in corners if corner[axis] == value)
-        for axis, value in [(2, 1), (1, 0), (0, 1)]
-    }
-    return set().union(*faces)
-
-
-def read_styles(sheet):
-    css = "".join(style.text for style in sheet.findall("{*}style"))
-    rules = re.findall(r"(\S+) \{(.*?)\}", css)
-    return {name: dict(re.findall(r"([\w-]+): ([^;]*\w)", body)) for name, body in rules}
-
-
-def char_width(char, family):
-    """Estimates the width in ems, on the generous side for the sheet's own words."""
-    if unicodedata.east_asian_width(char) in "WF":
-        return 1.24
-    return 0.35 if char in " .,:'fijlrt" and family != "monospace" else 0.62
-
-
-def text_corners(text, styles):
-    style = styles["text"] | styles.get(f".{text.get('class')}", {})
-    [size] = numbers(style["font-size"])
-    corners = []
-    for line in [text, *text]:
-        if line.text:
-            x, y = (float(line.get(name, 0)) for name in "xy")
-            width = size * sum(char_width(char, style["font-family"]) for char in line.text)
-            left = x - width / 2 if style.get("text-anchor") == "middle" else x
-            corners += [(left, y - 0.75 * size), (left + width, y + 0.2 * size)]
-    return corners
-
-
-def marks(element, cube, styles):
-    """Returns points that bound what the element draws in its parent."""
-    kind = element.tag.partition("}")[2]
-    x, y = (float(element.get(name, 0)) for name in "xy")
-    if kind == "g":
-        points = [point for child in element for point in marks(child, cube, styles)]
-    elif kind == "use":
-        points = [(x + right, y + down) for right, down in cube]
-    elif kind == "rect":
-        points = [(x, y), (x + float(element.get("width")), y + float(element.get("height")))]
-    elif kind == "circle":
-        x, y, radius = (float(element.get(name)) for name in ("cx", "cy", "r"))
-        points = [(x - radius, y - radius), (x + radius, y + radius)]
-    elif kind == "text":
-        points = text_corners(element, styles)
-    else:
-        points = {"polygon": polygon_points, "path": path_points}[kind](element)
-    return transformed(points, element)
-
-
-def box(points):
-    return [(min(axis), max(axis)) for axis in zip(*points)]
-
-
-def check_packed(boxes, frame, what):
-    for inner in boxes:
-        assert all(low <= a and b <= high for (a, b), (low, high) in zip(inner, frame)), (
-            f"{what} at {inner} isn't inside {frame}"
-        )
-    for first, second in itertools.combinations(boxes, 2):
-        assert any(b <= c or d <= a for (a, b), (c, d) in zip(first, second)), (
-            f"{what} at {first} runs into one at {second}"
-        )
-
-
 def check_layout(sheet):
     """Each drawing stays in its card and each card on the page, and none runs into another."""
     cube, styles, on_page = cube_corners(sheet), read_styles(sheet), []
@@ -365,7 +219,7 @@ def check(arguments, cube_count, recount=True):
     print(arguments, flush=True)
     svg = subprocess.check_output([os.environ["PROGRAM"], *arguments.split()])
     sheet = ElementTree.fromstring(svg)
-    target = cubes_in(with_class(sheet.find(".//*[@id='target']"), "picture")[0])
+    target = read_target(sheet)
     parts = dict(map(read_part, with_class(sheet, "part")))
     shapes = [shape for _, shape in parts.values()]
     assert len(target) == cube_count == sum(map(len, shapes))
