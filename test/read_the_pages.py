@@ -14,6 +14,7 @@ import subprocess
 import xml.etree.ElementTree as ElementTree
 from decimal import Decimal
 
+from support import plans
 from support.cards import read_part, read_target
 from support.svg import (
     box, check_packed, cube_corners, marks, numbers, read_styles, transformed, with_class,
@@ -284,11 +285,6 @@ def check(arguments, paper, size):
     shutil.rmtree("pages")
 
 
-def write_plan(name, layers):
-    with open(name, "w") as plan:
-        plan.write("\n\n".join("\n".join(layer.split()) for layer in layers))
-
-
 SOLIDS = ["2x2x2", "3x3x3", "6x5x1", "3x2x4", "4x4x4", "pyramid", "stairs", "chair", "arch", "well"]
 # Three cubes of 61.1666 mm just fit across A4, and three of 74.3 mm just fit down a letter page.
 SIZES = ["5mm", "0.75in", "19.0501mm", "1.2345in", "61.1666mm", "61.1667mm", "74.3mm", "100mm"]
@@ -301,15 +297,9 @@ for seed, (paper, size) in enumerate(itertools.product(PAPERS, ["5mm", "20mm", "
     check("4x4x4 -p 4 -s 9", paper, size)
 
 # Layers that are too wide, too deep or too many for one page.
-PLANS = {
-    "beam": ["#" * 122, "##" + "." * 119 + "#"],
-    "pier": ["# " * 122, "# # " + ". " * 119 + "#"],
-    "mast": ["# #"] + ["# ."] * 121 + ["# #"],
-    "zigzag": ["# " * 24 + "#" * 21] + ["# " + ". " * 24] * 20,
-}
+plans.write_all()
 for paper, size in ("a4", "5mm"), ("a4", "3.937in"), ("letter", "20mm"):
-    for name, layers in PLANS.items():
-        write_plan(name, layers)
+    for name in "beam", "pier", "mast", "zigzag":
         check(f"--plan {name} -p 2 -s 1 --allow-tipping", paper, size)
     check("5x5x5 -p 12 -s 1", paper, size)
     check("2x2x31 -p 2 -s 1", paper, size)
