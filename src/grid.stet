@@ -182,6 +182,8 @@ pub fn is_joined(cubes: [Cube]) -> Bool {
 
   first = cubes.first() else return false
   unreached = out_of_reach([first], cubes)
+
+  // Any cubes that are out of reach are a part that would come away.
   prove unreached.is_empty() or comes_away(unreached, cubes)
   unreached.is_empty()
 }
