@@ -1,6 +1,6 @@
 // The cards that show each piece, from two sides and layer by layer.
 import markup
-import ./grid
+import ./grid { Cube }
 import ./layers
 import ./parts { Part }
 import ./picture { Percent, Picture }
@@ -37,15 +37,24 @@ pub fn deck(pieces: [Part]) -> Deck {
   Deck { heading: "The pieces", note, cards, columns, card_height }
 }
 
+fn percent_for_plan(size: Cube, per_row: Int) -> Int {
+  layers.bounds(size, per_row).percent_to_fit(plan_width, plan_height)
+}
+
 // Plans have one row each and share a scale, unless that's too small. Then each is as large as it
 // can be, in as many rows as that takes.
 fn scaled_plans(pieces: [Part]) -> List<(Picture, Percent)> {
-  in_one_row = pieces.map(part => part.plan(per_row: grid.extent(part.pose).z))
-  shared_percent = picture.percent_to_fit(in_one_row, plan_width, plan_height)
-  if shared_percent >= min_shared_percent { return in_one_row.map(plan => (plan, shared_percent)) }
+  var shared_percent = 100
+  for part in pieces {
+    size = grid.extent(part.pose)
+    shared_percent = min(shared_percent, percent_for_plan(size, per_row: size.z))
+  }
 
   pieces.map(part => {
-    plan = part.plan(layers.best_per_row(grid.extent(part.pose), plan_width, plan_height))
-    (plan, plan.bounds.percent_to_fit(plan_width, plan_height))
+    size = grid.extent(part.pose)
+    if shared_percent >= min_shared_percent { return (part.plan(per_row: size.z), shared_percent) }
+
+    per_row = layers.best_per_row(size, plan_width, plan_height)
+    (part.plan(per_row), percent_for_plan(size, per_row))
   })
 }

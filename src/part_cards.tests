@@ -1,4 +1,3 @@
-import ./grid { Cube }
 import ./solid
 
 // A piece's width, depth and height add up to at most two more than its number of cubes.
@@ -8,7 +7,7 @@ test "no piece sprawls so far that its plan has no size" {
     for y in 1..sides - x {
       size = Cube { x, y, z: sides - x - y }
       per_row = layers.best_per_row(size, plan_width, plan_height)
-      expect layers.bounds(size, per_row).percent_to_fit(plan_width, plan_height) >= 1
+      expect percent_for_plan(size, per_row) >= 1
     }
   }
 }
