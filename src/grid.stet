@@ -254,6 +254,7 @@ fn out_of_reach(starts: [Cube], cubes: [Cube]) -> List<Cube> {
       }
     }
 
+    if unreached.is_empty() { return [] }
     reach_neighbors(cube, edit unreached, edit waiting)
   }
 
